@@ -1,0 +1,74 @@
+// The order of commands on one connection, and which recipients it has accepted. Nothing here
+// waits.
+import ./address { Address }
+import ./commands { Command }
+import ./replies { Reply }
+
+const max_recipients = 1_000  // RFC 5321, 4.5.3.1.8, asks for at least 100.
+
+// The recipients are in the order of acceptance. One that was given twice is here twice, since each
+// RCPT is owed its own final reply (RFC 2033, 4.2).
+pub data Envelope { sender: Text, recipients: List<Text> }
+
+type Phase = before_lhlo | between_messages | in_transaction(Envelope)
+
+pub type Session { phase: Phase = :before_lhlo }
+
+// What the connection has to do next.
+pub type Step = reply(Reply) | list_extensions | receive_message(Envelope) | close
+
+pub fn Session.new() -> Session { Session {} }
+
+pub fn Session.handle(edit self, command: Command, mailboxes: [Address]) -> Step {
+  match command {
+    :lhlo => {
+      @phase = :between_messages
+      :list_extensions
+    }
+    :mail(sender) => :reply(@open_transaction(sender))
+    :rcpt(recipient) => :reply(@add_recipient(recipient, mailboxes))
+    :data => @end_transaction()
+    :rset => {
+      if @phase is :in_transaction(_) { @phase = :between_messages }
+      :reply(:ok)
+    }
+    :noop => :reply(:ok)
+    :vrfy => :reply(:cannot_verify)
+    :quit => :close
+  }
+}
+
+fn Session.open_transaction(edit self, sender: Str) -> Reply {
+  match @phase {
+    :before_lhlo => :needs_lhlo
+    :in_transaction(_) => :nested_mail
+    :between_messages => {
+      @phase = :in_transaction(Envelope { sender, recipients: [] })
+      :sender_ok
+    }
+  }
+}
+
+fn Session.add_recipient(edit self, recipient: Str, mailboxes: [Address]) -> Reply {
+  if edit @phase is :in_transaction(envelope) {
+    if not is_bounce_mailbox(recipient, mailboxes) { return :unknown_mailbox }
+    if envelope.recipients.size >= max_recipients { return :too_many_recipients }
+    envelope.recipients.push(recipient)
+    return :recipient_ok
+  }
+
+  :needs_mail
+}
+
+fn Session.end_transaction(edit self) -> Step {
+  :in_transaction(envelope) = copy @phase else return :reply(:needs_mail)
+  if envelope.recipients.is_empty() { return :reply(:needs_recipient) }
+  @phase = :between_messages
+  :receive_message(envelope)
+}
+
+// These are the magazine's own mailboxes, so unlike a subscriber's address they ignore case.
+fn is_bounce_mailbox(recipient: Str, mailboxes: [Address]) -> Bool {
+  address = Address.parse(recipient) else return false
+  mailboxes.any(mailbox => Text(mailbox).equals_no_case_ascii(Text(address)))
+}
