@@ -1,18 +1,48 @@
-// Reads the settings, opens the store and starts the server.
+// Reads the settings, opens the store and starts the two servers: LMTP for the mail system, and
+// HTTP for staff.
 import cli
 import net
 import system
+import tasks
 import server/auth
 import server/config
 import server/http
+import server/listener
 import server/saved_state
+import server/saved_state_disk
+import ./address { Address }
 import ./staff
 import ./state { database }
+import ./talk
 
 // Saves bounced reminders, and suspends mail to subscribers whose addresses have failed for good.
 data Options is cli.Cli {
-  staff: net.Address,  // where staff connect, by HTTP
-  data: cli.File?,     // the folder that holds what's saved (data by default)
+  listen: net.Address,  // where the mail system connects, by LMTP
+  mailbox: List<Text>,  // a bounce mailbox to accept mail for (repeat it for each)
+  staff: net.Address,   // where staff connect, by HTTP
+  data: cli.File?,      // the folder that holds what's saved (data by default)
+}
+
+fn parse_mailboxes(given: [Text]) -> List<Address> {
+  if given.is_empty() {
+    fail cli.invalid("bounce-sink", "--mailbox is needed at least once")
+  }
+
+  given.map(text => {
+    Address.parse(text) else fail cli.invalid("bounce-sink", "--mailbox {text} isn't an address")
+  })
+}
+
+fn serve_lmtp(address: net.Address, mailboxes: [Address]) {
+  has_listened = listener.serve(
+    address.host,
+    address.port,
+    talk.options,
+    port => Console.line("LMTP on {address.line_with_port(port)}"),
+    connection => talk.handle_connection(edit connection, mailboxes),
+    talk.send_goodbye,
+  )
+  if not has_listened { tasks.quit(1) }
 }
 
 fn serve_staff(address: net.Address, tokens: config.Tokens) {
@@ -32,7 +62,13 @@ fn serve_staff(address: net.Address, tokens: config.Tokens) {
 fn main() {
   system.private_file_modes()  // so that this machine's other users can't read what it saves
   options = cli.read<Options>("bounce-sink")
+  mailboxes = parse_mailboxes(options.mailbox)
   tokens = config.tokens_from_env("STAFF_TOKENS")
   data: Path = options.data?.path() else "data"
-  with saved_state.Store = database.open_in(data) { serve_staff(options.staff, tokens) }
+  with saved_state.Store = saved_state_disk.open_in(database, data) {
+    _ = tasks.all(
+      () => serve_lmtp(options.listen, mailboxes),
+      () => serve_staff(options.staff, tokens),
+    )
+  }
 }

@@ -1,17 +1,133 @@
 // These tests run the real main on a simulated network, disk and clock.
-import server/scenarios { anonymous, power_loss, start, stored_rows, Reply, TestClient }
+import tasks
+import server/scenarios {
+  anonymous, checkpoint, close, connect_to, power_loss, run_command, send_sigterm, set_disk_fault,
+  start, wait, write_bytes, Reply, TestClient,
+}
 
 with scenarios
 
 const token = "a-token-for-the-tests"
+const one = "one@mag.example"
+const two = "two@mag.example"
 
 fn with_server(scenario: fn()) {
-  scenarios.run(main, settings: ["STAFF_TOKENS=pat:{token}", "--staff", "127.0.0.1:8090"], scenario)
+  addresses = ["--listen", "127.0.0.1:2424", "--staff", "127.0.0.1:8090"]
+  scenarios.run(
+    main,
+    settings: addresses + ["--mailbox", one, "--mailbox", two, "STAFF_TOKENS=pat:{token}"],
+    scenario,
+  )
 }
 
 fn pat() -> TestClient { anonymous().with_header("authorization", "Bearer {token}") }
 
 fn put_list(list: Str) -> Reply { pat().put("/subscribers", list, :text) }
+
+fn mailing_list() -> Text { pat().get("/mailing-list").body }
+
+// Sends text on the named connection, which stays open, and returns the lines that come back.
+fn send(connection: Str, text: Str) -> List<Text> {
+  write_bytes(connection, text, 5s).bytes().utf8_lossy().lines().map(line => Text(line))
+}
+
+fn codes(replies: [Text]) -> Text { replies.map(reply => Text(reply.first_bytes(3))).join(" ") }
+
+// Opens a connection, and gets as far as the 354 that asks for the message.
+fn begin_message(connection: Str, recipients: [Str]) {
+  connect_to(connection, 2424)
+  expect codes(send(connection, "")) == "220"
+  rcpt_lines = recipients.map(recipient => "RCPT TO:<{recipient}>\r\n").join("")
+  replies = send(connection, "LHLO mx.example\r\nMAIL FROM:<>\r\n{rcpt_lines}DATA\r\n")
+  expect codes(replies).ends_with("354")
+}
+
+// Returns the final replies without what follows the recipient.
+fn end_message(connection: Str, message: Str) -> List<Text> {
+  send(connection, "{message}.\r\n").map(reply => "{reply.cut('>').0}>")
+}
+
+// ## LMTP
+
+test "a session greets, lists its extensions, survives bad commands and says goodbye" {
+  with_server(() => {
+    connect_to("mx", 2424)
+    expect send("mx", "") == ["220 bounce-sink LMTP ready"]
+    expect codes(send("mx", "EHLO mx.example\r\nWHAT\r\nNOOP {"x".repeat(2_000)}\r\nNOOP\r\n"))
+      == "500 500 500 250"
+    expect send("mx", "LHLO mx.example\r\n").join("|")
+      == "250-bounce-sink|250-PIPELINING|250-ENHANCEDSTATUSCODES|250-8BITMIME|250 SIZE 10485760"
+
+    last = write_bytes("mx", "QUIT\r\nNOOP\r\n", 1s)
+    expect last.bytes() == "221 2.0.0 Goodbye\r\n" and last.is_closed()
+  })
+}
+
+test "each accepted recipient gets one final reply, in order, and a refused one gets none" {
+  with_server(() => {
+    begin_message("mx", [two, "ann@example.com", one, two])
+    expect end_message("mx", "hello\r\n")
+      == ["250 2.0.0 <{two}>", "250 2.0.0 <{one}>", "250 2.0.0 <{two}>"]
+
+    // The next transaction is sent all at once, and owes nothing to the first one's recipients.
+    expect codes(send("mx", "MAIL FROM:<>\r\nRCPT TO:<{one}>\r\nDATA\r\n")) == "250 250 354"
+    expect codes(send("mx", ".\r\nDATA\r\nQUIT\r\n")) == "250 503 221"
+  })
+}
+
+test "only a dot between two CRLFs ends a message" {
+  with_server(() => {
+    begin_message("mx", [one])
+    expect send("mx", "a\n.\nNOOP\r\nb\n.\r\nNOOP\r\n.\nNOOP\r\n..\r\n").is_empty()
+    expect end_message("mx", "") == ["250 2.0.0 <{one}>"]
+  })
+}
+
+test "if the report can't be saved, every recipient is told to try again" {
+  with_server(() => {
+    begin_message("mx", [one, two])
+    set_disk_fault(:full)
+    expect end_message("mx", "hello\r\n") == ["451 4.3.0 <{one}>", "451 4.3.0 <{two}>"]
+    expect codes(send("mx", "NOOP\r\n")) == "250"
+  })
+}
+
+test "a silent client is told why it's dropped" {
+  with_server(() => {
+    begin_message("mx", [one])
+    wait(6m)
+    expect send("mx", "") == ["421 4.4.2 Timed out"]
+  })
+}
+
+test "a shutdown answers for a report that's being saved, and tells an idle client" {
+  with_server(() => {
+    connect_to("idle", 2424)
+    expect codes(send("idle", "")) == "220"
+    begin_message("mx", [one, two])
+    set_disk_fault(:slow(1s))
+    since = checkpoint()
+    (replies, _) = tasks.all(
+      () => send("mx", "hello\r\n.\r\n"),
+      () => {
+        wait(100ms)
+        send_sigterm()
+      },
+    )
+    expect codes(replies) == "250 250 421"
+    expect codes(send("idle", "")) == "421"
+    expect since.exit_codes() == [0]
+  })
+}
+
+test "the server doesn't start without valid mailboxes" {
+  scenarios.run(main, autostart: false, settings: ["STAFF_TOKENS=pat:{token}"], () => {
+    for mailboxes in ["", "--mailbox {one} --mailbox bounces"] {
+      ended = run_command("--listen 127.0.0.1:2424 --staff 127.0.0.1:8090 {mailboxes}")
+      expect ended.exit_code == 2 and ended.stderr.contains("--mailbox")
+    }
+  })
+}
 
 // ## The subscriber list
 
@@ -21,7 +137,7 @@ test "a new list replaces the old one, and survives a power failure" {
     expect put_list("bo@example.com\n").int_at("subscribers") == 1
     power_loss()
     start([])
-    expect stored_rows("subscribers").size == 1
+    expect mailing_list() == "bo@example.com\n"
   })
 }
 
@@ -30,7 +146,7 @@ test "a list with a bad line changes nothing" {
     reply = put_list("ann@example.com\nbo\n")
     expect reply.status() == 400
     expect reply.text_at("error") == "line 2 isn't an e-mail address"
-    expect stored_rows("subscribers").is_empty()
+    expect mailing_list() == ""
   })
 }
 
@@ -38,6 +154,7 @@ test "every route needs a staff token" {
   with_server(() => {
     for stranger in [anonymous(), anonymous().with_header("authorization", "Bearer guess")] {
       expect stranger.put("/subscribers", "", :text).status() == 401
+      expect stranger.get("/mailing-list").status() == 401
     }
   })
 }

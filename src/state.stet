@@ -2,10 +2,21 @@
 import server/saved_state
 import server/store
 import ./address { Address }
+import ./session { Envelope }
 
 pub data Subscriber {}
 
-pub type State { pub readonly subscribers: store.Table<Address, Subscriber> = store.Table() }
+// A message that arrived, whether or not it could be read as a delivery report.
+pub data Report { received: Moment, sender: Text, mailboxes: List<Text> }
+
+// A report's bytes are kept apart, so that listing reports doesn't read them.
+pub data Message { bytes: List<u8> }
+
+pub type State {
+  pub readonly subscribers: store.Table<Address, Subscriber> = store.Table(),
+  pub readonly reports: store.Table<Text, Report, store.OnDisk> = store.Table(),
+  pub readonly messages: store.Table<Text, Message, store.OnDisk> = store.Table(),
+}
 
 pub State is store.Tables
 
@@ -24,4 +35,10 @@ pub fn State.replace_subscribers(edit self, list: Set<Address>) {
   for address in list {
     if not @subscribers.has(address) { @subscribers.insert(address, Subscriber {}) }
   }
+}
+
+pub fn State.add_report(edit self, id: Str, now: Moment, envelope: Envelope, message: [u8]) {
+  mailboxes = Set.of(envelope.recipients).keys()
+  @reports.insert(id, Report { received: now, sender: envelope.sender, mailboxes })
+  @messages.insert(id, Message { bytes: message })
 }

@@ -1,0 +1,88 @@
+// Handles one LMTP connection.
+import net
+import server/listener { Connection }
+import ./address { Address }
+import ./commands { max_message_size }
+import ./delivery
+import ./replies { Reply }
+import ./session { Session, Step }
+
+const server_name = "bounce-sink"
+const max_command_size = 1_000  // RFC 5321, 4.5.3.1.4, asks for at least 510.
+
+pub const options: listener.Options = listener.Options {
+  // If a bare LF ended a line, text inside a bounce could end the message and be run as commands.
+  crlf: true,
+  idle_timeout: 5m,  // RFC 5321, 4.5.3.2.7
+  request_read_timeout: 10m,
+  shutdown_timeout: 9s,
+  files_per_connection: 0,
+  memory_per_connection: 4 * max_message_size,
+}
+
+pub fn handle_connection(edit connection: Connection, mailboxes: [Address]) {
+  connection.send("220 {server_name} LMTP ready\r\n")
+  var session = Session()
+  loop {
+    connection.mark_idle()  // A shutdown doesn't wait for a connection that is between commands.
+    match next_step(edit connection, edit session, mailboxes) {
+      :reply(reply) => connection.send(reply.line())
+      :list_extensions => connection.send(extension_list())
+      :receive_message(envelope) => {
+        connection.send(Reply.send_message.line())
+        message = read_message(edit connection)
+        for line in delivery.deliver(envelope, message) { connection.send(line) }
+        connection.flush()
+      }
+      :close => return connection.send(Reply.goodbye.line())
+    }
+  }
+}
+
+fn next_step(edit connection: Connection, edit session: Session, mailboxes: [Address]) -> Step {
+  line = read_or_skip_line(edit connection, max_command_size) else return :reply(:line_too_long)
+  command = commands.parse(line) catch refusal { return :reply(refusal) }
+  session.handle(command, mailboxes)
+}
+
+fn extension_list() -> Text {
+  "250-{server_name}\r\n250-PIPELINING\r\n250-ENHANCEDSTATUSCODES\r\n250-8BITMIME\r\n"
+    + "250 SIZE {max_message_size}\r\n"
+}
+
+// Reads through the line that is a single dot, and removes the dot that the client put before any
+// other line that began with one. Returns none if the message was too large.
+fn read_message(edit connection: Connection) -> List<u8>? {
+  var message = List<u8>()
+  loop {
+    room = max_message_size - message.size
+    line = read_or_skip_line(edit connection, room + ".".size) else break
+    if line == "." { return message }
+    text = line.strip_prefix(".") else line
+    if text.size + "\r\n".size > room { break }
+    message.extend(text)
+    message.extend("\r\n")
+  }
+
+  while not (read_or_skip_line(edit connection, ".".size) is some(line) and line == ".") {}
+  none
+}
+
+fn read_or_skip_line(edit connection: Connection, max_size: Int) -> List<u8>? {
+  connection.read_line(max_size) catch :too_long {
+    connection.skip_line()
+    return none
+  }
+}
+
+// The listener calls this whenever a connection ends without a QUIT.
+pub fn send_goodbye(socket: net.Conn, reason: listener.EndReason) {
+  reply: Reply = match reason {
+    :full => :too_busy
+    :draining => :shutting_down
+    :idle => :timed_out
+    :too_long | :stopped(_) | :closed | :aborted => return
+  }
+
+  _ = Net.write(socket, reply.line())
+}
