@@ -1,0 +1,135 @@
+// Reads the body of a message/delivery-status part (RFC 3464, 2.1 to 2.3).
+//
+// One malformed entry makes the whole report unreadable. It may mean that a blank line is missing
+// or misplaced, and then one person's status could be taken for their neighbor's.
+import ./address { Address }
+
+const max_entries = 10_000
+const max_diagnostic_size = 1_000  // The saved message has the rest.
+
+pub type Action = failed | delayed | delivered | relayed | expanded
+
+// What the report says about one recipient. The recipient is none if it isn't an Internet address.
+pub data Entry { recipient: Address?, action: Action, status: Text, diagnostic: Text? }
+
+pub type Unreadable =
+  | stray_line
+  | repeated_field
+  | bad_opening_fields
+  | no_entries
+  | too_many_entries
+  | bad_recipient
+  | bad_action
+  | bad_status
+
+// The fields that are read. Others are skipped.
+table Field       | label: Str {
+  reporting_mta   | "Reporting-MTA"
+  final_recipient | "Final-Recipient"
+  action          | "Action"
+  status          | "Status"
+  diagnostic_code | "Diagnostic-Code"
+}
+
+// The unfolded values between two blank lines.
+type Group = Map<Field, Text>
+
+pub fn parse(body: Str) -> List<Entry> fails Unreadable {
+  groups = split_groups(body)
+  opening = groups.first() else fail Unreadable.no_entries
+  if opening.keys() != [Field.reporting_mta] { fail Unreadable.bad_opening_fields }
+  if groups.size == 1 { fail Unreadable.no_entries }
+  groups[1..].map(group => read_entry(group))
+}
+
+// What a line that begins with a space would continue.
+type Position = between_groups | in_skipped_field | in_field(Field)
+
+fn split_groups(body: Str) -> List<Group> fails Unreadable {
+  var groups = List<Group>(), group = Group(), position = Position.between_groups
+  for raw_line in "{body}\n".split('\n') {
+    line = raw_line.trim_suffix("\r")
+    if line.is_blank() {
+      if position is :between_groups { continue }
+      if groups.size > max_entries { fail Unreadable.too_many_entries }
+      groups.push(replace(edit group, Group()))
+      position = :between_groups
+    } else if line[0] is ' ' | '\t' {
+      match position {
+        :between_groups => fail Unreadable.stray_line
+        :in_skipped_field => {}
+        :in_field(field) => group.get_or_insert(field, "").add(line)
+      }
+    } else {
+      position = begin_field(edit group, line)
+    }
+  }
+
+  groups
+}
+
+fn begin_field(edit group: Group, line: Str) -> Position fails Unreadable {
+  (before_colon, some(value)) = line.cut(':') else fail Unreadable.stray_line
+  label = before_colon.trim_end()
+  if label.is_empty() or not label.bytes.all(c => c is '!'..='~') { fail Unreadable.stray_line }
+  field = Field.all.first_where(known => known.label.equals_no_case_ascii(label))
+    else return :in_skipped_field
+  if group.has(field) { fail Unreadable.repeated_field }
+  group[field] = value
+  :in_field(field)
+}
+
+fn read_entry(group: Group) -> Entry fails Unreadable {
+  recipient = bare_value(group, :final_recipient) else fail Unreadable.bad_recipient
+  (address_type, some(address)) = recipient.cut(';') else fail Unreadable.bad_recipient
+  action = bare_value(group, :action) else fail Unreadable.bad_action
+  status = bare_value(group, :status) else fail Unreadable.bad_status
+  if not is_status_code(status) { fail Unreadable.bad_status }
+  Entry {
+    recipient: internet_address(address_type.trim(), address.trim()),
+    action: Action.from_name(action.lower_ascii()) else fail Unreadable.bad_action,
+    status,
+    diagnostic: group.get(:diagnostic_code)
+      .map(text => Text(text.trim().first_bytes(max_diagnostic_size))),
+  }
+}
+
+// Angle brackets aren't in the standard, but many mail systems write them.
+fn internet_address(address_type: Str, address: Str) -> Address? {
+  if not address_type.equals_no_case_ascii("rfc822") { return none }
+  inside = address.strip_prefix("<") else return Address.parse(address)
+  Address.parse(try inside.strip_suffix(">"))
+}
+
+// A status code is class.subject.detail (RFC 3463, 2).
+fn is_status_code(text: Str) -> Bool {
+  if text.size > "5.999.999".size { return false }
+  ["2" | "4" | "5", subject, detail] = text.split('.').list() else return false
+  [subject, detail].all(number => 1 <= number.size <= 3 and number.bytes.all(c => c.is_digit()))
+}
+
+// Returns a field's value with a space for each comment, and trimmed. It's none if the field is
+// missing, or leaves a comment or a quotation open.
+fn bare_value(group: Group, field: Field) -> Text? {
+  var bare = "", comment_depth = 0, is_quoted = false, is_escaped = false
+  for c in (try group.get(field)).chars {
+    if comment_depth == 0 {
+      bare.push_char(if c == '(' and not is_quoted { ' ' } else { c })
+    }
+
+    if is_escaped {
+      is_escaped = false
+      continue
+    }
+
+    match c {
+      '\\' if is_quoted or comment_depth > 0 => is_escaped = true
+      '"' if comment_depth == 0 => is_quoted = not is_quoted
+      '(' if not is_quoted => comment_depth += 1
+      ')' if comment_depth > 0 => comment_depth -= 1
+      else => {}
+    }
+  }
+
+  if comment_depth > 0 or is_quoted { none } else { bare.trim() }
+}
