@@ -3,6 +3,7 @@
 // One malformed entry makes the whole report unreadable. It may mean that a blank line is missing
 // or misplaced, and then one person's status could be taken for their neighbor's.
 import ./address { Address }
+import ./unreadable { Unreadable }
 
 const max_entries = 10_000
 const max_diagnostic_size = 1_000  // The saved message has the rest.
@@ -11,16 +12,6 @@ pub type Action = failed | delayed | delivered | relayed | expanded
 
 // What the report says about one recipient. The recipient is none if it isn't an Internet address.
 pub data Entry { recipient: Address?, action: Action, status: Text, diagnostic: Text? }
-
-pub type Unreadable =
-  | stray_line
-  | repeated_field
-  | bad_opening_fields
-  | no_entries
-  | too_many_entries
-  | bad_recipient
-  | bad_action
-  | bad_status
 
 // The fields that are read. Others are skipped.
 table Field       | label: Str {

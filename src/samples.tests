@@ -1,0 +1,20 @@
+// Builds the bounces that tests send.
+
+pub fn entry(recipient: Str, action: Str, status: Str) -> Text {
+  "Final-Recipient: rfc822; {recipient}\r\nAction: {action}\r\nStatus: {status}\r\n"
+}
+
+pub fn status_part(entries: [Text]) -> Text {
+  "Content-Type: message/delivery-status\r\n\r\nReporting-MTA: dns; mx.example\r\n\r\n"
+    + entries.join("\r\n")
+}
+
+pub fn report_of_parts(parts: [Text], boundary: Str = "outer") -> Text {
+  "Content-Type: multipart/report; report-type=delivery-status; boundary={boundary}\r\n\r\n"
+    + parts.map(part => "--{boundary}\r\n{part}\r\n").join("")
+    + "--{boundary}--\r\n"
+}
+
+pub fn report(entries: [Text]) -> Text {
+  report_of_parts(["\r\nYour mail wasn't delivered.\r\n", status_part(entries)])
+}
