@@ -6,7 +6,13 @@ import extra/mime
 import ./delivery_status { Entry }
 import ./unreadable { Unreadable }
 
-pub fn read_entries(message: [u8]) -> List<Entry> fails Unreadable {
+pub type Reading = entries(List<Entry>) | unreadable(Unreadable)
+
+pub fn read_report(message: [u8]) -> Reading {
+  :entries(read_entries(message) catch reason { return :unreadable(reason) })
+}
+
+fn read_entries(message: [u8]) -> List<Entry> fails Unreadable {
   delivery_status.parse(status_body(message).utf8_lossy())
 }
 

@@ -13,6 +13,10 @@ pub type Action = failed | delayed | delivered | relayed | expanded
 // What the report says about one recipient. The recipient is none if it isn't an Internet address.
 pub data Entry { recipient: Address?, action: Action, status: Text, diagnostic: Text? }
 
+// Both are needed. A sender that gives up retrying reports `failed` with a 4.x.x status, and one
+// that's still trying may report `delayed` with any status.
+pub fn Entry.is_permanent_failure(self) -> Bool { @action is :failed and @status.starts_with("5") }
+
 // The fields that are read. Others are skipped.
 table Field       | label: Str {
   reporting_mta   | "Reporting-MTA"

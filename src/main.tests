@@ -4,6 +4,7 @@ import server/scenarios {
   anonymous, checkpoint, close, connect_to, power_loss, run_command, send_sigterm, set_disk_fault,
   start, wait, write_bytes, Reply, TestClient,
 }
+import ./samples { entry, report }
 
 with scenarios
 
@@ -46,6 +47,19 @@ fn begin_message(connection: Str, recipients: [Str]) {
 fn end_message(connection: Str, message: Str) -> List<Text> {
   send(connection, "{message}.\r\n").map(reply => "{reply.cut('>').0}>")
 }
+
+// Delivers a message on a new connection, and returns the id that it was saved under.
+fn deliver(message: Str, mailbox: Str = one) -> Text {
+  begin_message("mx", [mailbox])
+  [reply] = send("mx", "{message}.\r\n") else panic("one recipient gets one reply")
+  close("mx")
+  reply.strip_prefix("250 2.0.0 <{mailbox}> Saved as report ") else panic("the report wasn't saved")
+}
+
+const ann = "ann@example.com"
+const bo = "bo@example.com"
+const ann_and_bo = "{ann}\n{bo}\n"
+const ann_failed = report([entry(ann, "failed", "5.1.1")])
 
 // ## LMTP
 
@@ -129,6 +143,70 @@ test "the server doesn't start without valid mailboxes" {
   })
 }
 
+// ## Suspensions
+
+test "a permanent failure suspends that subscriber alone, and staff see why" {
+  with_server(() => {
+    _ = put_list(ann_and_bo)
+    id = deliver(report([
+      entry(bo, "delayed", "4.4.1"),
+      entry("ann@EXAMPLE.com", "failed", "5.1.1") + "Diagnostic-Code: smtp; 550 No such user\r\n",
+      entry("stranger@example.com", "failed", "5.1.2"),
+    ]))
+    _ = deliver(report([entry(ann, "failed", "5.2.1")]))
+
+    power_loss()
+    start([])
+    expect mailing_list() == "{bo}\n"
+    page = pat().get("/suspensions")
+    expect page.text_at("suspensions.0.address") == ann
+    expect page.text_at("suspensions.0.status") == "5.1.1"
+    expect page.text_at("suspensions.0.diagnostic") == "smtp; 550 No such user"
+    expect page.text_at("suspensions.0.report") == id
+    expect not page.contains("stranger")
+  })
+}
+
+test "nothing else cuts off a subscriber's mail" {
+  with_server(() => {
+    _ = put_list("{ann}\n{one}\n")
+    for message in [
+      report([entry(ann, "failed", "4.4.7")]),
+      report([entry(ann, "delayed", "5.1.1")]),
+      report([entry("Ann@example.com", "failed", "5.1.1"), entry("jo{ann}", "failed", "5.1.1")]),
+      report(["Original-Recipient: rfc822; {ann}\r\n" + entry(bo, "failed", "5.1.1")]),
+      report([entry(ann, "delayed", "4.4.1") + entry(bo, "failed", "5.1.1")]),
+      ann_failed.replace("--outer--", ""),
+      "Subject: a question\r\n\r\n{ann_failed}",
+    ] {
+      _ = deliver(message)
+      expect mailing_list() == "{ann}\n{one}\n"
+    }
+  })
+}
+
+test "a suspension outlasts being left off the list" {
+  with_server(() => {
+    _ = put_list(ann_and_bo)
+    _ = deliver(ann_failed)
+    for list in [bo, ann_and_bo] { expect put_list(list).status() == 200 }
+    expect mailing_list() == "{bo}\n"
+  })
+}
+
+test "suspensions are listed a page at a time" {
+  with_server(() => {
+    addresses = List.filled_by(101, i => "{i.zero_pad(3)}@example.com")
+    _ = put_list(addresses.join("\n"))
+    _ = deliver(report(addresses.map(address => entry(address, "failed", "5.1.1"))))
+    first = pat().get("/suspensions")
+    expect first.text_at("suspensions.99.address") == "099@example.com"
+    second = pat().get("/suspensions?cursor={first.text_at("next")}")
+    expect second.text_at("suspensions.0.address") == "100@example.com"
+      and not second.contains("next")
+  })
+}
+
 // ## The subscriber list
 
 test "a new list replaces the old one, and survives a power failure" {
@@ -154,7 +232,7 @@ test "every route needs a staff token" {
   with_server(() => {
     for stranger in [anonymous(), anonymous().with_header("authorization", "Bearer guess")] {
       expect stranger.put("/subscribers", "", :text).status() == 401
-      expect stranger.get("/mailing-list").status() == 401
+      for path in ["/mailing-list", "/suspensions"] { expect stranger.get(path).status() == 401 }
     }
   })
 }

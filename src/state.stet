@@ -2,18 +2,32 @@
 import server/saved_state
 import server/store
 import ./address { Address }
+import ./bounce { Reading }
+import ./delivery_status { Entry }
 import ./session { Envelope }
+import ./unreadable { Unreadable }
 
 pub data Subscriber {}
 
 // A message that arrived, whether or not it could be read as a delivery report.
-pub data Report { received: Moment, sender: Text, mailboxes: List<Text> }
+pub data Report {
+  received: Moment,
+  sender: Text,
+  mailboxes: List<Text>,
+  problem: Unreadable?,
+  suspended: Int,  // how many subscribers it suspended
+}
 
 // A report's bytes are kept apart, so that listing reports doesn't read them.
 pub data Message { bytes: List<u8> }
 
+// This is kept apart from the list, so that someone who leaves the list and returns stays
+// suspended.
+pub data Suspension { since: Moment, report_id: Text, entry: Entry }
+
 pub type State {
   pub readonly subscribers: store.Table<Address, Subscriber> = store.Table(),
+  pub readonly suspensions: store.Table<Address, Suspension> = store.Table(),
   pub readonly reports: store.Table<Text, Report, store.OnDisk> = store.Table(),
   pub readonly messages: store.Table<Text, Message, store.OnDisk> = store.Table(),
 }
@@ -23,7 +37,36 @@ pub State is store.Tables
 pub const database = saved_state.Database<State>.new()
 
 pub State is saved_state.Stored {
-  fn rules(_before: State, _after: State, edit _tx: saved_state.Tx) {}
+  // This runs after every change, and nothing is saved if a rule is broken.
+  fn rules(before: State, after: State, edit tx: saved_state.Tx) {
+    has_cause = after.suspensions.all_changes(before.suspensions, (address, _, new_row) => {
+      Suspension { entry, .. } = new_row else return true
+      before.subscribers.has(address)
+        and entry.recipient == address
+        and entry.action is :failed
+        and entry.status.starts_with("5")
+    })
+
+    tx.guard_rule("only a subscriber's own permanent failure suspends them", has_cause)
+
+    has_report = after.suspensions.all_new_values(
+      before.suspensions,
+      suspension => suspension.report_id,
+      id => after.reports.has(id) and after.messages.has(id),
+    )
+    tx.guard_rule("a suspension is saved with its report", has_report)
+
+    are_kept = after.messages.all_old_rows(before.messages, _ => false)
+      and after.reports.all_changes(before.reports, (_, _, new_row) => new_row is not none)
+    tx.guard_rule("a report is never removed, and its message never changes", are_kept)
+  }
+}
+
+// ## Subscribers
+
+// The addresses that the next reminders may go to.
+pub fn State.mailing_list(self) -> List<Address> {
+  @subscribers.all().keys().filter(address => not @suspensions.has(address))
 }
 
 // Only the rows that differ are written, so supplying much the same list again is cheap.
@@ -37,8 +80,47 @@ pub fn State.replace_subscribers(edit self, list: Set<Address>) {
   }
 }
 
-pub fn State.add_report(edit self, id: Str, now: Moment, envelope: Envelope, message: [u8]) {
+// ## Reports
+
+// Saves a message, and suspends the subscribers whose addresses it says have failed for good.
+pub fn State.add_report(
+  edit self,
+  id: Str,
+  now: Moment,
+  envelope: Envelope,
+  message: [u8],
+  reading: Reading,
+) {
+  var problem: Unreadable? = none, suspended = 0
+  match reading {
+    :entries(entries) => suspended = @suspend_failures(id, now, entries)
+    :unreadable(reason) => problem = reason
+  }
+
   mailboxes = Set.of(envelope.recipients).keys()
-  @reports.insert(id, Report { received: now, sender: envelope.sender, mailboxes })
+  @reports.insert(id, Report {
+    received: now,
+    sender: envelope.sender,
+    mailboxes,
+    problem,
+    suspended,
+  })
+
   @messages.insert(id, Message { bytes: message })
+}
+
+// Returns how many it suspended. Someone who's already suspended keeps their first reason.
+fn State.suspend_failures(edit self, report_id: Str, now: Moment, entries: [Entry]) -> Int {
+  var count = 0
+  for entry in entries {
+    address = entry.recipient else continue
+    if entry.is_permanent_failure()
+        and @subscribers.has(address)
+        and not @suspensions.has(address) {
+      @suspensions.insert(address, Suspension { since: now, report_id, entry })
+      count += 1
+    }
+  }
+
+  count
 }

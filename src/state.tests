@@ -1,0 +1,73 @@
+import ./delivery_status { Action }
+import ./samples
+
+const ann = Address("ann@example.com")
+const bo = Address("bo@example.com")
+const stranger = Address("stranger@example.com")
+const envelope = Envelope { sender: "", recipients: ["one@mag.example"] }
+
+fn state_with_list() -> State {
+  var state = State {}
+  state.replace_subscribers(Set.of([ann, bo]))
+  state
+}
+
+type Person = ann | bo | stranger
+type Class = success | temporary | permanent
+
+test "from a message's bytes, just the subscribers with a permanent failure are suspended" (
+  outcomes: [(Person, Action, Class)],
+) {
+  message = samples.report(outcomes.map(((person, action, class)) => {
+    status = match class {
+      :success => "2.5.5"
+      :temporary => "4.5.5"
+      :permanent => "5.4.2"
+    }
+
+    samples.entry("{person.name}@example.com", action.name, status)
+  }))
+
+  var state = state_with_list()
+  state.add_report("r1", Moment.epoch(), envelope, message, bounce.read_report(message))
+  expect state.suspensions.has(ann) == outcomes.has((:ann, :failed, :permanent))
+  expect state.suspensions.has(bo) == outcomes.has((:bo, :failed, :permanent))
+  expect not state.suspensions.has(stranger)
+}
+
+// ## The rules
+// These tests break each rule on purpose, which the server never does.
+
+// Returns whether the rules allow this edit, starting from a State that has the report r1.
+fn is_allowed(make_edit: fn(edit State)) -> Bool {
+  var before = state_with_list()
+  before.add_report("r1", Moment.epoch(), envelope, "hello", :unreadable(:not_a_report))
+  var after = copy before, tx = saved_state.fake_tx("", Moment.epoch())
+  make_edit(edit after)
+  saved_state.run_rules(before, after, edit tx)
+  tx.broken_rule is none
+}
+
+fn may_suspend(address: Address, entry: Entry, report_id: Str = "r1") -> Bool {
+  is_allowed(state => state.suspensions.put(address, Suspension {
+    since: Moment.epoch(),
+    report_id,
+    entry,
+  }))
+}
+
+test "a suspension needs a subscriber's own permanent failure, and a saved report" {
+  failure = Entry { recipient: ann, action: :failed, status: "5.1.1", diagnostic: none }
+  expect may_suspend(ann, failure)
+  expect not may_suspend(bo, failure)
+  expect not may_suspend(stranger, Entry { ..failure, recipient: stranger })
+  expect not may_suspend(ann, Entry { ..failure, action: :delayed })
+  expect not may_suspend(ann, Entry { ..failure, status: "4.5.5" })
+  expect not may_suspend(ann, failure, "r2")
+}
+
+test "a report can't be removed or rewritten" {
+  expect not is_allowed(state => state.reports.remove("r1"))
+  expect not is_allowed(state => state.messages.remove("r1"))
+  expect not is_allowed(state => state.messages.put("r1", Message { bytes: [] }))
+}
