@@ -56,6 +56,10 @@ fn deliver(message: Str, mailbox: Str = one) -> Text {
   reply.strip_prefix("250 2.0.0 <{mailbox}> Saved as report ") else panic("the report wasn't saved")
 }
 
+fn newest_message() -> Text {
+  pat().get("/reports/{pat().get("/reports").text_at("reports.0.id")}").body
+}
+
 const ann = "ann@example.com"
 const bo = "bo@example.com"
 const ann_and_bo = "{ann}\n{bo}\n"
@@ -94,6 +98,7 @@ test "only a dot between two CRLFs ends a message" {
     begin_message("mx", [one])
     expect send("mx", "a\n.\nNOOP\r\nb\n.\r\nNOOP\r\n.\nNOOP\r\n..\r\n").is_empty()
     expect end_message("mx", "") == ["250 2.0.0 <{one}>"]
+    expect newest_message() == "a\n.\nNOOP\r\nb\n.\r\nNOOP\r\n\nNOOP\r\n.\r\n"
   })
 }
 
@@ -140,6 +145,36 @@ test "the server doesn't start without valid mailboxes" {
       ended = run_command("--listen 127.0.0.1:2424 --staff 127.0.0.1:8090 {mailboxes}")
       expect ended.exit_code == 2 and ended.stderr.contains("--mailbox")
     }
+  })
+}
+
+// ## Reports
+
+test "staff can list the reports, see why one was unreadable, and download it" {
+  with_server(() => {
+    _ = put_list(ann_and_bo)
+    first = deliver(ann_failed)
+    second = deliver("Subject: Café closed\r\n\r\nBack soon.\r\n", two)
+
+    page = pat().get("/reports")
+    expect page.text_at("reports.0.id") == second and page.text_at("reports.0.mailboxes.0") == two
+    expect page.text_at("reports.0.unreadable").contains("isn't a multipart/report")
+    expect page.text_at("reports.1.id") == first and page.int_at("reports.1.suspended") == 1
+    expect pat().get("/reports/{first}").body == ann_failed
+    expect newest_message() == "Subject: Café closed\r\n\r\nBack soon.\r\n"
+    expect pat().get("/reports/unknown").status() == 404
+  })
+}
+
+test "a message that's dropped before its final dot isn't saved, and suspends nobody" {
+  with_server(() => {
+    _ = put_list(ann_and_bo)
+    begin_message("mx", [one])
+    expect send("mx", "{ann_failed}{each("", ".", ".\r")}").is_empty()
+    close("mx")
+    wait(1s)
+    expect pat().get("/reports").json_at("reports") == "[]"
+    expect mailing_list() == ann_and_bo
   })
 }
 
@@ -232,7 +267,9 @@ test "every route needs a staff token" {
   with_server(() => {
     for stranger in [anonymous(), anonymous().with_header("authorization", "Bearer guess")] {
       expect stranger.put("/subscribers", "", :text).status() == 401
-      for path in ["/mailing-list", "/suspensions"] { expect stranger.get(path).status() == 401 }
+      for path in ["/mailing-list", "/suspensions", "/reports", "/reports/1"] {
+        expect stranger.get(path).status() == 401
+      }
     }
   })
 }

@@ -1,9 +1,10 @@
 // The HTTP routes for staff. Whoever has a staff token may use all of them.
+import error
 import json { Json }
 import server/http { Request, Response, SignedIn }
 import server/verbs { Verbs }
 import ./address { Address }
-import ./state { database, Suspension }
+import ./state { database, Report, Suspension }
 import ./subscriber_list
 
 const max_list_size = 32 << 20  // About a million addresses.
@@ -16,6 +17,8 @@ pub fn add_routes(edit router: http.Router<Text>) {
   })
 
   router.read("GET /suspensions", list_suspensions)
+  router.read("GET /reports", list_reports)
+  router.read("GET /reports/:id", download_report)
 }
 
 // A page's `next` is the cursor for the page after it.
@@ -65,4 +68,44 @@ fn list_suspensions(_: SignedIn<Text>, request: Request, paging: Paging) -> Susp
       .page(paging.cursor, page_size, (address, row) => suspension_view(address, row))
     SuspensionPage { suspensions: page.items, next: page.next }
   })
+}
+
+// ## Reports
+
+data ReportView {
+  id: Text,
+  received: Moment,
+  sender: Text,
+  mailboxes: List<Text>,
+  unreadable: Text?,
+  suspended: Int,
+}
+
+data ReportPage is Json { reports: List<ReportView>, next: Text? }
+
+fn report_view(id: Text, report: Report) -> ReportView {
+  ReportView {
+    id,
+    received: report.received,
+    sender: report.sender,
+    mailboxes: report.mailboxes,
+    unreadable: report.problem.map(problem => Text(problem.explanation)),
+    suspended: report.suspended,
+  }
+}
+
+// The newest comes first.
+fn list_reports(_: SignedIn<Text>, request: Request, paging: Paging) -> ReportPage {
+  database.read(request, state => {
+    page = state.reports.all()
+      .reversed()
+      .page(paging.cursor, page_size, (id, row) => report_view(id, row))
+    ReportPage { reports: page.items, next: page.next }
+  })
+}
+
+// Anyone can write a bounce, so it's sent as a download, and not for a browser to show.
+fn download_report(_: SignedIn<Text>, request: Request, id: Str) -> Response {
+  message = database.read(request, state => error.found(state.messages.get(id)))
+  http.bytes(200, "message/rfc822", message.bytes).as_attachment("{id}.eml")
 }
