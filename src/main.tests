@@ -229,6 +229,23 @@ test "a suspension outlasts being left off the list" {
   })
 }
 
+test "staff can lift a suspension, until a new report arrives" {
+  with_server(() => {
+    _ = put_list("{ann}\nac/dc@example.com\n")
+    _ = deliver(report([
+      entry(ann, "failed", "5.1.1"),
+      entry("ac/dc@example.com", "failed", "5.1.1"),
+    ]))
+    expect pat().delete("/suspensions/ac%2Fdc@example.com").status() == 204
+    expect mailing_list() == "ac/dc@example.com\n"
+    expect pat().delete("/suspensions/ann@Example.com").status() == 204
+    for absent in [ann, "nobody"] { expect pat().delete("/suspensions/{absent}").status() == 404 }
+
+    _ = deliver(ann_failed)
+    expect mailing_list() == "ac/dc@example.com\n"
+  })
+}
+
 test "suspensions are listed a page at a time" {
   with_server(() => {
     addresses = List.filled_by(101, i => "{i.zero_pad(3)}@example.com")
@@ -267,6 +284,7 @@ test "every route needs a staff token" {
   with_server(() => {
     for stranger in [anonymous(), anonymous().with_header("authorization", "Bearer guess")] {
       expect stranger.put("/subscribers", "", :text).status() == 401
+      expect stranger.delete("/suspensions/{ann}").status() == 401
       for path in ["/mailing-list", "/suspensions", "/reports", "/reports/1"] {
         expect stranger.get(path).status() == 401
       }

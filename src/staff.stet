@@ -17,6 +17,7 @@ pub fn add_routes(edit router: http.Router<Text>) {
   })
 
   router.read("GET /suspensions", list_suspensions)
+  router.write("DELETE /suspensions/:address*", lift_suspension)
   router.read("GET /reports", list_reports)
   router.read("GET /reports/:id", download_report)
 }
@@ -67,6 +68,17 @@ fn list_suspensions(_: SignedIn<Text>, request: Request, paging: Paging) -> Susp
     page = state.suspensions.all()
       .page(paging.cursor, page_size, (address, row) => suspension_view(address, row))
     SuspensionPage { suspensions: page.items, next: page.next }
+  })
+}
+
+fn lift_suspension(
+  caller: SignedIn<Text>,
+  request: Request,
+  address: http.WithSlashes,
+) -> Response {
+  subscriber = error.found(Address.parse(address.text))
+  database.write(request, caller, (state, _) => {
+    if state.lift_suspension(subscriber) { http.empty(204) } else { fail error.new(404) }
   })
 }
 

@@ -80,6 +80,13 @@ pub fn State.replace_subscribers(edit self, list: Set<Address>) {
   }
 }
 
+// Returns false if the address wasn't suspended.
+pub fn State.lift_suspension(edit self, address: Address) -> Bool {
+  if not @suspensions.has(address) { return false }
+  @suspensions.remove(address)
+  true
+}
+
 // ## Reports
 
 // Saves a message, and suspends the subscribers whose addresses it says have failed for good.
