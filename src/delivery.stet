@@ -1,8 +1,7 @@
 // Saves a message that has arrived, and answers for each of its recipients.
 import server/rules
-import ./bounce
 import ./session { Envelope }
-import ./state { database }
+import ./state { database, Arrival }
 
 type Outcome = saved(report_id: Text) | too_large | not_saved
 
@@ -14,12 +13,11 @@ pub fn deliver(envelope: Envelope, message: List<u8>?) -> List<Text> {
 
 // One change saves the report for all of its recipients, and returns once that's on disk.
 fn save(envelope: Envelope, message: [u8]) -> Outcome {
-  reading = bounce.read_report(message)
-  id = database.change(rules.no_caller(), (state, tx) => {
-    new_id = tx.new_id()
-    state.add_report(new_id, tx.now, envelope, message, reading)
-    new_id
-  }) catch e {
+  arrival = Arrival(envelope, message)
+  id = database.change(
+    rules.no_caller(),
+    (state, tx) => state.receive(tx.new_id(), tx.now, arrival),
+  ) catch e {
     Log.line("can't save a report: {e}")
     return :not_saved
   }

@@ -166,6 +166,21 @@ test "staff can list the reports, see why one was unreadable, and download it" {
   })
 }
 
+test "a message that's sent again is saved once, and doesn't undo a lifted suspension" {
+  with_server(() => {
+    _ = put_list(ann_and_bo)
+    id = deliver(ann_failed)
+    expect pat().delete("/suspensions/{ann}").status() == 204
+    start([])
+    for mailbox in [one, two] { expect deliver(ann_failed, mailbox) == id }
+
+    expect mailing_list() == ann_and_bo
+    page = pat().get("/reports")
+    expect page.int_at("reports.0.deliveries") == 3
+    expect page.json_at("reports.0.mailboxes") == `["one@mag.example","two@mag.example"]`
+  })
+}
+
 test "a message that's dropped before its final dot isn't saved, and suspends nobody" {
   with_server(() => {
     _ = put_list(ann_and_bo)

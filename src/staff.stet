@@ -89,6 +89,7 @@ data ReportView {
   received: Moment,
   sender: Text,
   mailboxes: List<Text>,
+  deliveries: Int,
   unreadable: Text?,
   suspended: Int,
 }
@@ -101,6 +102,7 @@ fn report_view(id: Text, report: Report) -> ReportView {
     received: report.received,
     sender: report.sender,
     mailboxes: report.mailboxes,
+    deliveries: report.deliveries,
     unreadable: report.problem.map(problem => Text(problem.explanation)),
     suspended: report.suspended,
   }

@@ -1,4 +1,5 @@
 // The stored data, and the rules that every change to it has to follow.
+import sha256
 import server/saved_state
 import server/store
 import ./address { Address }
@@ -14,12 +15,15 @@ pub data Report {
   received: Moment,
   sender: Text,
   mailboxes: List<Text>,
+  deliveries: Int,  // how many times the same bytes arrived
   problem: Unreadable?,
   suspended: Int,  // how many subscribers it suspended
 }
 
 // A report's bytes are kept apart, so that listing reports doesn't read them.
 pub data Message { bytes: List<u8> }
+
+type Digest = [u8; 32]  // The SHA-256 of a message.
 
 // This is kept apart from the list, so that someone who leaves the list and returns stays
 // suspended.
@@ -30,6 +34,7 @@ pub type State {
   pub readonly suspensions: store.Table<Address, Suspension> = store.Table(),
   pub readonly reports: store.Table<Text, Report, store.OnDisk> = store.Table(),
   pub readonly messages: store.Table<Text, Message, store.OnDisk> = store.Table(),
+  report_ids: store.Table<Digest, Text, store.OnDisk> = store.Table(),
 }
 
 pub State is store.Tables
@@ -89,31 +94,55 @@ pub fn State.lift_suspension(edit self, address: Address) -> Bool {
 
 // ## Reports
 
-// Saves a message, and suspends the subscribers whose addresses it says have failed for good.
-pub fn State.add_report(
-  edit self,
-  id: Str,
-  now: Moment,
-  envelope: Envelope,
-  message: [u8],
-  reading: Reading,
-) {
+// A message and what was worked out from it, before the change that other writers have to wait for.
+pub data Arrival { envelope: Envelope, message: [u8], digest: Digest, reading: Reading }
+
+pub fn Arrival.new(envelope: Envelope, message: [u8]) -> Arrival {
+  Arrival {
+    envelope,
+    message,
+    digest: sha256.sha256(message),
+    reading: bounce.read_report(message),
+  }
+}
+
+// Saves a message, and returns its report's id. A client that misses a reply sends the message
+// again, so one that's already saved is only counted. It mustn't undo a lifted suspension.
+pub fn State.receive(edit self, new_id: Str, now: Moment, arrival: Arrival) -> Text {
+  if @report_ids.get(arrival.digest) is some(id) {
+    @count_repeat(id, arrival.envelope)
+    return id
+  }
+
+  @add_report(new_id, now, arrival)
+  new_id
+}
+
+fn State.count_repeat(edit self, id: Str, envelope: Envelope) {
+  var report = @reports.get(id) else panic("a report is never removed")
+  report.deliveries += 1
+  report.mailboxes = Set.of(report.mailboxes + envelope.recipients).keys()
+  @reports.put(id, report)
+}
+
+fn State.add_report(edit self, id: Str, now: Moment, arrival: Arrival) {
   var problem: Unreadable? = none, suspended = 0
-  match reading {
+  match arrival.reading {
     :entries(entries) => suspended = @suspend_failures(id, now, entries)
     :unreadable(reason) => problem = reason
   }
 
-  mailboxes = Set.of(envelope.recipients).keys()
   @reports.insert(id, Report {
     received: now,
-    sender: envelope.sender,
-    mailboxes,
+    sender: arrival.envelope.sender,
+    mailboxes: Set.of(arrival.envelope.recipients).keys(),
+    deliveries: 1,
     problem,
     suspended,
   })
 
-  @messages.insert(id, Message { bytes: message })
+  @messages.insert(id, Message { bytes: arrival.message })
+  @report_ids.insert(arrival.digest, id)
 }
 
 // Returns how many it suspended. Someone who's already suspended keeps their first reason.

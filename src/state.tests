@@ -29,7 +29,7 @@ test "from a message's bytes, just the subscribers with a permanent failure are 
   }))
 
   var state = state_with_list()
-  state.add_report("r1", Moment.epoch(), envelope, message, bounce.read_report(message))
+  _ = state.receive("r1", Moment.epoch(), Arrival(envelope, message))
   expect state.suspensions.has(ann) == outcomes.has((:ann, :failed, :permanent))
   expect state.suspensions.has(bo) == outcomes.has((:bo, :failed, :permanent))
   expect not state.suspensions.has(stranger)
@@ -41,7 +41,7 @@ test "from a message's bytes, just the subscribers with a permanent failure are 
 // Returns whether the rules allow this edit, starting from a State that has the report r1.
 fn is_allowed(make_edit: fn(edit State)) -> Bool {
   var before = state_with_list()
-  before.add_report("r1", Moment.epoch(), envelope, "hello", :unreadable(:not_a_report))
+  _ = before.receive("r1", Moment.epoch(), Arrival(envelope, "hello"))
   var after = copy before, tx = saved_state.fake_tx("", Moment.epoch())
   make_edit(edit after)
   saved_state.run_rules(before, after, edit tx)
