@@ -306,3 +306,62 @@ test "every route needs a staff token" {
     }
   })
 }
+
+// ## Races and failures
+
+// Each run has a different fault inside `simulate`: a crash, a power loss, a full disk or a failed
+// sync, at each write and sync in turn.
+test "whatever fails, a confirmed report is kept, and it's saved with its suspension or not at all" {
+  with_server(() => {
+    _ = put_list(ann_and_bo)
+    begin_message("mx", [one, two])
+    replies = simulate(() => codes(send("mx", "{ann_failed}.\r\n")))
+    expect replies is "250 250" | "451 451" | ""
+
+    power_loss()
+    start([])
+    if pat().get("/reports").json_at("reports") == "[]" {
+      expect replies != "250 250" and mailing_list() == ann_and_bo
+    } else {
+      expect newest_message() == ann_failed and mailing_list() == "{bo}\n"
+    }
+
+    // The mail system may try again, and that ends the same way whatever happened before.
+    close("mx")
+    id = deliver(ann_failed)
+    expect pat().get("/suspensions").text_at("suspensions.0.report") == id
+  })
+}
+
+test "clients that deliver at once get their own replies, and a subscriber is suspended once" {
+  with_server(() => {
+    _ = put_list(ann_and_bo)
+    messages = [
+      ann_failed,
+      ann_failed,
+      report([entry(bo, "delayed", "4.4.1"), entry(ann, "failed", "5.2.1")]),
+    ]
+    mailboxes = [one, two, one]
+    for i, mailbox in mailboxes { begin_message("mx-{i}", [mailbox]) }
+    replies = simulate(only: [], () => tasks.map_index(3, i => end_message("mx-{i}", messages[i])))
+    for i, mailbox in mailboxes { expect replies[i] == ["250 2.0.0 <{mailbox}>"] }
+
+    expect mailing_list() == "{bo}\n"
+    page = pat().get("/reports")
+    expect page.int_at("reports.0.suspended") + page.int_at("reports.1.suspended") == 1
+    expect page.int_at("reports.0.deliveries") + page.int_at("reports.1.deliveries") == 3
+  })
+}
+
+test "a report that arrives as the list is replaced sees one list or the other" {
+  with_server(() => {
+    _ = put_list(ann)
+    begin_message("mx", [one])
+    both_failed = report([entry(ann, "failed", "5.1.1"), entry(bo, "failed", "5.1.1")])
+    _ = simulate(
+      only: [],
+      () => tasks.all(() => end_message("mx", both_failed), () => put_list(bo)),
+    )
+    expect pat().get("/reports").int_at("reports.0.suspended") == 1
+  })
+}

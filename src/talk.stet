@@ -31,7 +31,7 @@ pub fn handle_connection(edit connection: Connection, mailboxes: [Address]) {
       :receive_message(envelope) => {
         connection.send(Reply.send_message.line())
         message = read_message(edit connection)
-        for line in delivery.deliver(envelope, message) { connection.send(line) }
+        connection.send(delivery.deliver(envelope, message).join(""))
         connection.flush()
       }
       :close => return connection.send(Reply.goodbye.line())
