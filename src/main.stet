@@ -23,6 +23,9 @@ data Options is cli.Cli {
   data: cli.File?,      // the folder that holds what's saved (data by default)
 }
 
+// The whole list is replaced in one change, so that a report never meets half of one.
+const store_options = saved_state.Options { max_change_bytes: 512 << 20 }
+
 fn parse_mailboxes(given: [Text]) -> List<Address> {
   if given.is_empty() {
     fail cli.invalid("bounce-sink", "--mailbox is needed at least once")
@@ -65,7 +68,7 @@ fn main() {
   mailboxes = parse_mailboxes(options.mailbox)
   tokens = config.tokens_from_env("STAFF_TOKENS")
   data: Path = options.data?.path() else "data"
-  with saved_state.Store = saved_state_disk.open_in(database, data) {
+  with saved_state.Store = saved_state_disk.open_in(database, data, store_options) {
     _ = tasks.all(
       () => serve_lmtp(options.listen, mailboxes),
       () => serve_staff(options.staff, tokens),

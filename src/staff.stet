@@ -11,7 +11,8 @@ const max_list_size = 32 << 20  // About a million addresses.
 const page_size = 100
 
 pub fn add_routes(edit router: http.Router<Text>) {
-  router.with(http.Options { max_body: max_list_size, time_limit: 2m, cpu: 1m }, whole_list => {
+  generous = http.Options { max_body: max_list_size, time_limit: 2m, cpu: 1m, memory: 4 << 30 }
+  router.with(generous, whole_list => {
     whole_list.write("PUT /subscribers", replace_subscribers)
     whole_list.read("GET /mailing-list", mailing_list)
   })

@@ -1,0 +1,154 @@
+#!/usr/bin/env python3
+# Checks the built server for what a simulation can't show: someone else's LMTP client, a real kill,
+# many clients, and the largest inputs. The test runner sets PROGRAM and PORT.
+import concurrent.futures
+import json
+import os
+import smtplib
+import socket
+import subprocess
+import time
+import urllib.request
+
+LMTP_PORT = int(os.environ["PORT"])
+STAFF_PORT = LMTP_PORT + 1
+TOKEN = "a-token-for-the-tests"
+MAILBOX = "bounces@mag.example"
+MAX_MESSAGE = 10 << 20
+MAX_LIST = 32 << 20
+
+server = None
+
+
+def start_server():
+    global server
+    server = subprocess.Popen(
+        [os.environ["PROGRAM"], "--listen", f"127.0.0.1:{LMTP_PORT}",
+         "--staff", f"127.0.0.1:{STAFF_PORT}", "--mailbox", MAILBOX],
+        env={**os.environ, "STAFF_TOKENS": f"pat:{TOKEN}"}, stdout=subprocess.PIPE)
+    for _ in ("LMTP", "HTTP"):
+        assert server.stdout.readline(), "the server didn't start"
+
+
+def staff(path, method="GET", body=None):
+    request = urllib.request.Request(
+        f"http://127.0.0.1:{STAFF_PORT}{path}", body, {"Authorization": f"Bearer {TOKEN}"},
+        method=method)
+    with urllib.request.build_opener(urllib.request.ProxyHandler({})).open(request, timeout=120) as reply:
+        return reply.read()
+
+
+def newest_report():
+    return json.loads(staff("/reports"))["reports"][0]
+
+
+# Returns the codes of the final replies. The NOOP would find any reply too many.
+def deliver(message, recipients=1):
+    with smtplib.LMTP("127.0.0.1", LMTP_PORT, "mx.example", timeout=120) as client:
+        client.ehlo()
+        client.mail("")
+        for _ in range(recipients):
+            assert client.rcpt(MAILBOX)[0] == 250
+        replies = [client.data(message)] + [client.getreply() for _ in range(recipients - 1)]
+        assert client.noop() == (250, b"2.0.0 OK")
+        return [code for code, _ in replies]
+
+
+def address(number):
+    return b"reader%012d@mail.example\n" % number  # 32 bytes
+
+
+def failure(number, extra=b""):
+    return (b"\r\nFinal-Recipient: rfc822; %s\r\nAction: failed\r\nStatus: 5.1.1\r\n%s"
+            % (address(number).strip(), extra))
+
+
+def report(entries):
+    return (b"Content-Type: multipart/report; report-type=delivery-status; boundary=b\r\n\r\n"
+            b"--b\r\nContent-Type: message/delivery-status\r\n\r\n"
+            b"Reporting-MTA: dns; mx.example\r\n%s\r\n--b--\r\n" % entries)
+
+
+def confirmed_reports_from_many_clients_survive_a_kill():
+    staff("/subscribers", "PUT", b"".join(address(n) for n in range(201)))
+    with concurrent.futures.ThreadPoolExecutor(10) as pool:
+        replies = list(pool.map(lambda n: deliver(report(failure(n)), 2), range(200)))
+    assert replies == [[250, 250]] * 200
+    server.kill()
+    server.wait()
+    start_server()
+    assert staff("/mailing-list") == address(200)
+
+
+def a_post_from_a_web_page_delivers_nothing():
+    commands = (b"LHLO x\r\nMAIL FROM:<>\r\nRCPT TO:<%s>\r\nDATA\r\n%s.\r\nQUIT\r\n"
+                % (MAILBOX.encode(), report(failure(200))))
+    for path in (b"/", b"/" + b"a" * 200_000):
+        with socket.create_connection(("127.0.0.1", LMTP_PORT), timeout=30) as page:
+            try:
+                page.sendall(b"POST %s HTTP/1.1\r\nHost: a\r\n\r\n%s" % (path, commands))
+                while page.recv(4096):
+                    pass
+            except ConnectionError:
+                pass  # The server may reset the connection before it has read everything.
+    assert staff("/mailing-list") == address(200)
+
+
+def the_largest_message_is_saved_and_a_larger_one_is_refused():
+    for line in (b"." * 62 + b"\r\n", b"." * (MAX_MESSAGE - 2) + b"\r\n"):
+        largest = line * (MAX_MESSAGE // len(line))
+        assert deliver(largest, 1000) == [250] * 1000
+        assert deliver(b"x" + largest, 3) == [552] * 3
+        assert staff("/reports/" + newest_report()["id"]) == largest
+
+
+def a_bare_lf_ends_no_line_in_a_message_that_is_skipped():
+    with smtplib.LMTP("127.0.0.1", LMTP_PORT, "mx.example", timeout=120) as client:
+        client.ehlo()
+        client.mail("")
+        client.rcpt(MAILBOX)
+        assert client.docmd("DATA")[0] == 354
+        client.send(b"x" * 2 * MAX_MESSAGE + b"\n.\r\nQUIT\r\nxx\n.\r\nQUIT\r\n.\r\n")
+        assert client.getreply()[0] == 552
+        assert client.noop()[0] == 250
+
+
+def large_and_odd_reports_are_answered():
+    room = MAX_MESSAGE - 1000
+    for message in (
+        report(b"\r\n" * (room // 2)),
+        report(b"a:\r\n" * (room // 4)),
+        report(b"\r\nStatus: " + b"(" * room),
+        report(b"\r\n--b\r\n" * (room // 7)),
+    ):
+        assert deliver(message) == [250]
+        assert "unreadable" in newest_report()
+
+
+def the_largest_list_and_report_work():
+    addresses = [address(n) for n in range(1000, 1000 + MAX_LIST // 32)]
+    staff("/subscribers", "PUT", b"".join(addresses).replace(b"reader", b"former"))
+    staff("/subscribers", "PUT", b"".join(addresses))
+    diagnostic = b"Diagnostic-Code: smtp; " + b"\xff" * 920 + b"\r\n"
+    assert deliver(report(b"".join(failure(n, diagnostic) for n in range(1000, 11_000)))) == [250]
+    assert staff("/mailing-list") == b"".join(addresses[10_000:])
+
+
+try:
+    start_server()
+    for check in (
+        confirmed_reports_from_many_clients_survive_a_kill,
+        a_post_from_a_web_page_delivers_nothing,
+        the_largest_message_is_saved_and_a_larger_one_is_refused,
+        a_bare_lf_ends_no_line_in_a_message_that_is_skipped,
+        large_and_odd_reports_are_answered,
+        the_largest_list_and_report_work,
+    ):
+        began = time.monotonic()
+        check()
+        print(f"{check.__name__}: {time.monotonic() - began:.1f} s", flush=True)
+    server.terminate()
+    assert server.wait(30) == 0, "the server didn't stop cleanly"
+finally:
+    if server:
+        server.kill()
