@@ -52,30 +52,45 @@ pub State is saved_state.Stored {
         and entry.status.starts_with("5")
     })
 
-    tx.guard_rule("only a subscriber's own permanent failure suspends them", has_cause)
+    kept_cause = tx.keeps_rule("only a subscriber's own permanent failure suspends them", has_cause)
+    proved require kept_cause
 
     has_report = after.suspensions.all_new_values(
       before.suspensions,
       suspension => suspension.report_id,
       id => after.reports.has(id) and after.messages.has(id),
     )
-    tx.guard_rule("a suspension is saved with its report", has_report)
+    kept_report = tx.keeps_rule("a suspension is saved with its report", has_report)
+    proved require kept_report
 
     are_kept = after.messages.all_old_rows(before.messages, _ => false)
       and after.reports.all_changes(before.reports, (_, _, new_row) => new_row is not none)
-    tx.guard_rule("a report is never removed, and its message never changes", are_kept)
+    kept_history =
+      tx.keeps_rule("a report is never removed, and its message never changes", are_kept)
+    proved require kept_history
   }
 }
 
 // ## Subscribers
 
+spec fn State.is_listed(self, address: Address) -> Bool { @subscribers.row(address) is not none }
+
+spec fn State.is_suspended(self, address: Address) -> Bool { @suspensions.row(address) is not none }
+
 // The addresses that the next reminders may go to.
 pub fn State.mailing_list(self) -> List<Address> {
+  claim every address: Address {
+    result.has(address) == (@is_listed(address) and not @is_suspended(address))
+  }
+
   @subscribers.all().keys().filter(address => not @suspensions.has(address))
 }
 
 // Only the rows that differ are written, so supplying much the same list again is cheap.
 pub fn State.replace_subscribers(edit self, list: Set<Address>) {
+  claim every address: Address { @is_listed(address) == list.has(address) }
+  claim identical(@suspensions, old @suspensions)
+
   for address in @subscribers.all().keys() {
     if not list.has(address) { @subscribers.remove(address) }
   }
@@ -94,6 +109,21 @@ pub fn State.lift_suspension(edit self, address: Address) -> Bool {
 
 // ## Reports
 
+spec fn has_failed_for_good(reading: Reading, address: Address) -> Bool {
+  reading is :entries(entries) and any entry in entries { is_cause(entry, address) }
+}
+
+spec fn is_cause(entry: Entry, address: Address) -> Bool {
+  entry.recipient == address and entry.action is :failed and entry.status.starts_with("5")
+}
+
+spec fn says_nothing_final(reading: Reading, address: Address) -> Bool {
+  :entries(entries) = reading else return true
+  every entry in entries {
+    entry.recipient != address or entry.action is not :failed or entry.status.starts_with("4")
+  }
+}
+
 // A message and what was worked out from it, before the change that other writers have to wait for.
 pub data Arrival { envelope: Envelope, message: [u8], digest: Digest, reading: Reading }
 
@@ -109,6 +139,25 @@ pub fn Arrival.new(envelope: Envelope, message: [u8]) -> Arrival {
 // Saves a message, and returns its report's id. A client that misses a reply sends the message
 // again, so one that's already saved is only counted. It mustn't undo a lifted suspension.
 pub fn State.receive(edit self, new_id: Str, now: Moment, arrival: Arrival) -> Text {
+  // A new message is saved as it arrived, and suspends exactly the subscribers that it should.
+  spec is_new = (old @report_ids).row(arrival.digest) is none
+  claim if is_new {
+    @messages.row(result) is some(saved) and saved.bytes == arrival.message
+  }
+
+  claim every address: Address {
+    @is_suspended(address)
+      == ((old self).is_suspended(address)
+        or (is_new and @is_listed(address) and has_failed_for_good(arrival.reading, address)))
+  }
+
+  // Nobody's mail is cut off while all that's said about them is good news or temporary trouble.
+  claim every address: Address {
+    if says_nothing_final(arrival.reading, address) {
+      @suspensions.row(address) == (old @suspensions).row(address)
+    }
+  }
+
   if @report_ids.get(arrival.digest) is some(id) {
     @count_repeat(id, arrival.envelope)
     return id
@@ -147,8 +196,20 @@ fn State.add_report(edit self, id: Str, now: Moment, arrival: Arrival) {
 
 // Returns how many it suspended. Someone who's already suspended keeps their first reason.
 fn State.suspend_failures(edit self, report_id: Str, now: Moment, entries: [Entry]) -> Int {
+  claim every address: Address {
+    @is_suspended(address)
+      == ((old self).is_suspended(address)
+        or (@is_listed(address) and any entry in entries { is_cause(entry, address) }))
+  }
+
   var count = 0
-  for entry in entries {
+  for at, entry in entries {
+    invariant every address: Address {
+      @is_suspended(address)
+        == ((old self).is_suspended(address)
+          or (@is_listed(address) and any i in 0..at { is_cause(entries[i], address) }))
+    }
+
     address = entry.recipient else continue
     if entry.is_permanent_failure()
         and @subscribers.has(address)
