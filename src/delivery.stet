@@ -1,14 +1,26 @@
 // Saves a message that has arrived, and answers for each of its recipients.
 import server/rules
+import server/saved_state
 import ./session { Envelope }
-import ./state { database, Arrival }
+import ./state { database, Arrival, State }
 
-type Outcome = saved(report_id: Text) | too_large | not_saved
+pub type Outcome = saved(report_id: Text) | too_large | not_saved
+pub data FinalReply { recipient: Text, outcome: Outcome }
 
-// Returns the final replies. A message is none if it was too large to keep.
-pub fn deliver(envelope: Envelope, message: List<u8>?) -> List<Text> {
+// A message is none if it was too large to keep.
+pub fn deliver(envelope: Envelope, message: List<u8>?) -> List<FinalReply> {
+  // Each recipient gets one reply, in order.
+  claim result.map(reply => reply.recipient) == envelope.recipients
+
+  // Nobody is told that a report is saved unless the store has said so.
+  claim every reply in result {
+    if reply.outcome is :saved(id) {
+      any saved_state.Database<State>.change<Text>(_, _) returned saved_id { saved_id == id }
+    }
+  }
+
   outcome: Outcome = if message is some(bytes) { save(envelope, bytes) } else { :too_large }
-  envelope.recipients.map(recipient => final_reply(recipient, outcome))
+  envelope.recipients.map(recipient => FinalReply { recipient, outcome })
 }
 
 // One change saves the report for all of its recipients, and returns once that's on disk.
@@ -25,10 +37,12 @@ fn save(envelope: Envelope, message: [u8]) -> Outcome {
   :saved(id)
 }
 
-fn final_reply(recipient: Str, outcome: Outcome) -> Text {
-  match outcome {
-    :saved(id) => "250 2.0.0 <{recipient}> Saved as report {id}\r\n"
-    :too_large => "552 5.3.4 <{recipient}> Message too large\r\n"
-    :not_saved => "451 4.3.0 <{recipient}> Can't save the report, try again later\r\n"
+pub fn FinalReply.line(self) -> Text {
+  claim result.starts_with("2") == (@outcome is :saved(_))
+
+  match @outcome {
+    :saved(id) => "250 2.0.0 <{@recipient}> Saved as report {id}\r\n"
+    :too_large => "552 5.3.4 <{@recipient}> Message too large\r\n"
+    :not_saved => "451 4.3.0 <{@recipient}> Can't save the report, try again later\r\n"
   }
 }

@@ -19,7 +19,27 @@ pub type Step = reply(Reply) | list_extensions | receive_message(Envelope) | clo
 
 pub fn Session.new() -> Session { Session {} }
 
+// The recipients that would be owed a final reply if a message came now.
+spec fn Session.owed(self) -> [Text] {
+  if @phase is :in_transaction(envelope) { envelope.recipients } else { [] }
+}
+
 pub fn Session.handle(edit self, command: Command, mailboxes: [Address]) -> Step {
+  spec earlier = (old self).owed()
+
+  // A recipient is owed a reply exactly when it's told that it was accepted, and keeps its place
+  // until the message comes or the client starts again.
+  claim match (command, result) {
+    (:rcpt(recipient), :reply(:recipient_ok)) => @owed() == earlier + [recipient]
+    (:data, :receive_message(envelope)) => envelope.recipients == earlier and @owed().is_empty()
+    (_, :reply(:recipient_ok) | :receive_message(_)) => false
+    (:lhlo | :rset, _) => @owed().is_empty()
+    else => @owed() == earlier
+  }
+
+  // A message is taken exactly when someone is there to be answered for it.
+  claim (result is :receive_message(_)) == (command is :data and not earlier.is_empty())
+
   match command {
     :lhlo => {
       @phase = :between_messages

@@ -31,7 +31,8 @@ pub fn handle_connection(edit connection: Connection, mailboxes: [Address]) {
       :receive_message(envelope) => {
         connection.send(Reply.send_message.line())
         message = read_message(edit connection)
-        connection.send(delivery.deliver(envelope, message).join(""))
+        final_replies = delivery.deliver(envelope, message)
+        connection.send(final_replies.map(reply => reply.line()).join(""))
         connection.flush()
       }
       :close => return connection.send(Reply.goodbye.line())
