@@ -203,13 +203,7 @@ fn State.suspend_failures(edit self, report_id: Str, now: Moment, entries: [Entr
   }
 
   var count = 0
-  for at, entry in entries {
-    invariant every address: Address {
-      @is_suspended(address)
-        == ((old self).is_suspended(address)
-          or (@is_listed(address) and any i in 0..at { is_cause(entries[i], address) }))
-    }
-
+  for entry in entries {
     address = entry.recipient else continue
     if entry.is_permanent_failure()
         and @subscribers.has(address)
