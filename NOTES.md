@@ -12,3 +12,17 @@
 3. Each recipient that the server accepted gets exactly one final reply, in the order of acceptance, and a refused one gets none.
 4. Once the server says that a report is saved, that report and its suspensions survive a crash or a power failure.
 5. Staff can always see why someone is suspended, and nobody else can see or change anything.
+
+## Other rules
+- One malformed entry makes its whole report unreadable, since a misplaced blank line could give one person another's status. So does a missing `Reporting-MTA` or closing MIME boundary, a second status part, or having over 10,000 entries.
+- One permanent failure suspends a subscriber, whatever their other entries in that report say.
+- A report is checked against the list as it is when the report first arrives, and never again. So supply the list before the first bounce.
+- A message with the same bytes as a saved one is counted under that report's id, and suspends nobody, so a retry can't undo a lifted suspension.
+- A suspension keeps its first reason, and lasts until staff lift it, even if the address leaves the list and returns.
+- A suspension shows the first 1,000 bytes of the diagnostic. The saved message has all of it.
+- Reports are kept forever, with the mail that they enclose.
+- A list may have 32 MiB, and is refused whole if a line is neither blank nor an address. Bounces wait while it's replaced, which takes several seconds for a million new addresses.
+- Bounce mailboxes ignore case. Any sender is accepted, and not just the empty one.
+- A message may have 1,000 recipients, and one that's given twice is answered twice.
+- Only CRLF ends an LMTP line. A command may have 1,000 bytes, and a bad one doesn't close the connection.
+- A client is dropped after five minutes of silence, or if a message takes over ten minutes to arrive.
