@@ -89,7 +89,7 @@ pub fn State.mailing_list(self) -> List<Address> {
 // Only the rows that differ are written, so supplying much the same list again is cheap.
 pub fn State.replace_subscribers(edit self, list: Set<Address>) {
   claim every address: Address { @is_listed(address) == list.has(address) }
-  claim identical(@suspensions, old @suspensions)
+  claim identical(self, State { ..old self, subscribers: @subscribers })
 
   for address in @subscribers.all().keys() {
     if not list.has(address) { @subscribers.remove(address) }
@@ -102,6 +102,15 @@ pub fn State.replace_subscribers(edit self, list: Set<Address>) {
 
 // Returns false if the address wasn't suspended.
 pub fn State.lift_suspension(edit self, address: Address) -> Bool {
+  claim result == (old self).is_suspended(address) and not @is_suspended(address)
+
+  // Everyone else's suspension, the list and the reports are as they were.
+  claim every other: Address {
+    if other != address { @suspensions.row(other) == (old @suspensions).row(other) }
+  }
+
+  claim identical(self, State { ..old self, suspensions: @suspensions })
+
   if not @suspensions.has(address) { return false }
   @suspensions.remove(address)
   true
