@@ -55,6 +55,13 @@ pub State is saved_state.Stored {
     kept_cause = tx.keeps_rule("only a subscriber's own permanent failure suspends them", has_cause)
     proved require kept_cause
 
+    has_first_reason = after.suspensions.all_changes(
+      before.suspensions,
+      (_, old_row, new_row) => old_row is none or new_row is none,
+    )
+    kept_reason = tx.keeps_rule("a suspension keeps its first reason", has_first_reason)
+    proved require kept_reason
+
     has_report = after.suspensions.all_new_values(
       before.suspensions,
       suspension => suspension.report_id,
@@ -163,6 +170,14 @@ pub fn State.receive(edit self, new_id: Str, now: Moment, arrival: Arrival) -> T
   // Nobody's mail is cut off while all that's said about them is good news or temporary trouble.
   claim every address: Address {
     if says_nothing_final(arrival.reading, address) {
+      @suspensions.row(address) == (old @suspensions).row(address)
+    }
+  }
+
+  // No report changes the list, lifts a suspension or replaces its reason.
+  claim identical(@subscribers, old @subscribers)
+  claim every address: Address {
+    if (old self).is_suspended(address) {
       @suspensions.row(address) == (old @suspensions).row(address)
     }
   }

@@ -4,6 +4,7 @@ import ./samples
 const ann = Address("ann@example.com")
 const bo = Address("bo@example.com")
 const stranger = Address("stranger@example.com")
+const ann_failed = samples.report([samples.entry("ann@example.com", "failed", "5.1.1")])
 const envelope = Envelope { sender: "", recipients: ["one@mag.example"] }
 
 fn state_with_list() -> State {
@@ -38,10 +39,10 @@ test "from a message's bytes, just the subscribers with a permanent failure are 
 // ## The rules
 // These tests break each rule on purpose, which the server never does.
 
-// Returns whether the rules allow this edit, starting from a State that has the report r1.
-fn is_allowed(make_edit: fn(edit State)) -> Bool {
+// Returns whether the rules allow this edit, starting from a State that has the message as r1.
+fn is_allowed(message: Str = "hello", make_edit: fn(edit State)) -> Bool {
   var before = state_with_list()
-  _ = before.receive("r1", Moment.epoch(), Arrival(envelope, "hello"))
+  _ = before.receive("r1", Moment.epoch(), Arrival(envelope, message))
   var after = copy before, tx = saved_state.fake_tx("", Moment.epoch())
   make_edit(edit after)
   saved_state.run_rules(before, after, edit tx)
@@ -64,6 +65,13 @@ test "a suspension needs a subscriber's own permanent failure, and a saved repor
   expect not may_suspend(ann, Entry { ..failure, action: :delayed })
   expect not may_suspend(ann, Entry { ..failure, status: "4.5.5" })
   expect not may_suspend(ann, failure, "r2")
+}
+
+test "a suspension can be lifted, but its reason can't be replaced" {
+  later = Entry { recipient: ann, action: :failed, status: "5.2.1", diagnostic: none }
+  suspension = Suspension { since: Moment.epoch(), report_id: "r1", entry: later }
+  expect not is_allowed(ann_failed, state => state.suspensions.put(ann, suspension))
+  expect is_allowed(ann_failed, state => state.suspensions.remove(ann))
 }
 
 test "a report can't be removed or rewritten" {
