@@ -55,6 +55,11 @@ data SuspensionView { address: Text, since: Moment, status: Text, diagnostic: Te
 data SuspensionPage is Json { suspensions: List<SuspensionView>, next: Text? }
 
 fn suspension_view(address: Address, suspension: Suspension) -> SuspensionView {
+  // Staff see the reason that was saved, and the report that it came from.
+  claim result.address == Text(address) and result.report == suspension.report_id
+  claim result.status == suspension.entry.status
+  claim result.diagnostic == suspension.entry.diagnostic
+
   SuspensionView {
     address: Text(address),
     since: suspension.since,

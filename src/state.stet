@@ -75,8 +75,32 @@ pub State is saved_state.Stored {
     kept_history =
       tx.keeps_rule("a report is never removed, and its message never changes", are_kept)
     proved require kept_history
+
+    // This one isn't checked as the server runs, since that would mean reading each report again.
+    if not tx.skips_proof {
+      proved require if before.has_true_reasons() { after.has_true_reasons() }
+    }
   }
 }
+
+// Each suspension's entry can be read from the saved bytes of the report that it names.
+spec fn State.has_true_reasons(self) -> Bool {
+  every address: Address {
+    if @suspensions.row(address) is some(suspension) {
+      @messages.row(suspension.report_id) is some(message)
+        and has_entry(message.bytes, suspension.entry)
+        and is_cause(suspension.entry, address)
+    }
+  }
+}
+
+spec fn has_entry(message: [u8], entry: Entry) -> Bool {
+  bounce.read_report(message) returns _
+    and bounce.read_report(message) is :entries(entries)
+    and entries.has(entry)
+}
+
+pub proof fn new_state_has_true_reasons() { claim State {}.has_true_reasons() }
 
 // ## Subscribers
 
@@ -141,7 +165,14 @@ spec fn says_nothing_final(reading: Reading, address: Address) -> Bool {
 }
 
 // A message and what was worked out from it, before the change that other writers have to wait for.
-pub data Arrival { envelope: Envelope, message: [u8], digest: Digest, reading: Reading }
+pub type Arrival {
+  envelope: Envelope,
+  pub readonly message: [u8],
+  digest: Digest,
+  reading: Reading,
+}
+  claim bounce.read_report(@message) returns _ and @reading == bounce.read_report(@message)
+  claim @digest == sha256.sha256(@message)
 
 pub fn Arrival.new(envelope: Envelope, message: [u8]) -> Arrival {
   Arrival {
@@ -179,6 +210,16 @@ pub fn State.receive(edit self, new_id: Str, now: Moment, arrival: Arrival) -> T
   claim every address: Address {
     if (old self).is_suspended(address) {
       @suspensions.row(address) == (old @suspensions).row(address)
+    }
+  }
+
+  // A new suspension names this report, and its reason is that subscriber's own entry in it.
+  claim every address: Address {
+    if not (old self).is_suspended(address) and @suspensions.row(address) is some(suspension) {
+      suspension.report_id == result
+        and suspension.since == now
+        and has_entry(arrival.message, suspension.entry)
+        and is_cause(suspension.entry, address)
     }
   }
 
