@@ -76,6 +76,10 @@ pub State is saved_state.Stored {
       tx.keeps_rule("a report is never removed, and its message never changes", are_kept)
     proved require kept_history
 
+    are_known = after.report_ids.all_old_rows(before.report_ids, _ => false)
+    kept_digests = tx.keeps_rule("a saved message is always known by its digest", are_known)
+    proved require kept_digests
+
     // This one isn't checked as the server runs, since that would mean reading each report again.
     if not tx.skips_proof {
       proved require if before.has_true_reasons() { after.has_true_reasons() }
@@ -149,6 +153,14 @@ pub fn State.lift_suspension(edit self, address: Address) -> Bool {
 
 // ## Reports
 
+spec fn State.has_message(self, id: Str, bytes: [u8]) -> Bool {
+  @messages.row(id) is some(saved) and saved.bytes == bytes
+}
+
+pub spec fn State.has_saved(self, id: Str, bytes: [u8]) -> Bool {
+  @reports.row(id) is not none and @has_message(id, bytes)
+}
+
 spec fn has_failed_for_good(reading: Reading, address: Address) -> Bool {
   reading is :entries(entries) and any entry in entries { is_cause(entry, address) }
 }
@@ -186,12 +198,16 @@ pub fn Arrival.new(envelope: Envelope, message: [u8]) -> Arrival {
 // Saves a message, and returns its report's id. A client that misses a reply sends the message
 // again, so one that's already saved is only counted. It mustn't undo a lifted suspension.
 pub fn State.receive(edit self, new_id: Str, now: Moment, arrival: Arrival) -> Text {
-  // A new message is saved as it arrived, and suspends exactly the subscribers that it should.
-  spec is_new = (old @report_ids).row(arrival.digest) is none
-  claim if is_new {
-    @messages.row(result) is some(saved) and saved.bytes == arrival.message
-  }
+  // New or not, the id names a saved report with just these bytes.
+  claim @has_saved(result, arrival.message)
 
+  // A repeat gets the id that it had before, and a new message is known the next time.
+  spec earlier_id = (old @report_ids).row(arrival.digest)
+  spec is_new = not (earlier_id is some(id) and (old self).has_message(id, arrival.message))
+  claim if is_new { result == new_id } else { earlier_id == result }
+  claim if earlier_id is none { @report_ids.row(arrival.digest) == result }
+
+  // A new message suspends exactly the subscribers that it should.
   claim every address: Address {
     @is_suspended(address)
       == ((old self).is_suspended(address)
@@ -223,7 +239,10 @@ pub fn State.receive(edit self, new_id: Str, now: Moment, arrival: Arrival) -> T
     }
   }
 
-  if @report_ids.get(arrival.digest) is some(id) {
+  // Comparing the bytes means that no report is lost even if two have the same digest.
+  if @report_ids.get(arrival.digest) is some(id)
+      and @messages.get(id) is some(saved)
+      and saved.bytes == arrival.message {
     @count_repeat(id, arrival.envelope)
     return id
   }
@@ -256,7 +275,7 @@ fn State.add_report(edit self, id: Str, now: Moment, arrival: Arrival) {
   })
 
   @messages.insert(id, Message { bytes: arrival.message })
-  @report_ids.insert(arrival.digest, id)
+  if not @report_ids.has(arrival.digest) { @report_ids.insert(arrival.digest, id) }
 }
 
 // Returns how many it suspended. Someone who's already suspended keeps their first reason.

@@ -36,6 +36,17 @@ test "from a message's bytes, just the subscribers with a permanent failure are 
   expect not state.suspensions.has(stranger)
 }
 
+// Nobody knows two messages with the same SHA-256, so this files one under the other's digest.
+test "a message is saved even if a different one has its digest" {
+  var state = state_with_list()
+  _ = state.receive("r1", Moment.epoch(), Arrival(envelope, "hello"))
+  state.report_ids.put(sha256.sha256(ann_failed), "r1")
+  expect state.receive("r2", Moment.epoch(), Arrival(envelope, ann_failed)) == "r2"
+  expect state.messages.get("r2") is some(saved) and saved.bytes == ann_failed
+  expect state.suspensions.has(ann)
+  expect state.receive("r3", Moment.epoch(), Arrival(envelope, "hello")) == "r1"
+}
+
 // ## The rules
 // These tests break each rule on purpose, which the server never does.
 
@@ -78,4 +89,5 @@ test "a report can't be removed or rewritten" {
   expect not is_allowed(state => state.reports.remove("r1"))
   expect not is_allowed(state => state.messages.remove("r1"))
   expect not is_allowed(state => state.messages.put("r1", Message { bytes: [] }))
+  expect not is_allowed(state => state.report_ids.remove(sha256.sha256("hello")))
 }
