@@ -12,24 +12,44 @@ pub fn deliver(envelope: Envelope, message: List<u8>?) -> List<FinalReply> {
   // Each recipient gets one reply, in order.
   claim result.map(reply => reply.recipient) == envelope.recipients
 
-  // Nobody is told that a report is saved unless the store has said so.
+  // Nobody is told that a report is saved unless this message was put in the State under that id,
+  // and the store has confirmed the change.
   claim every reply in result {
     if reply.outcome is :saved(id) {
-      any saved_state.Database<State>.change<Text>(_, _) returned saved_id { saved_id == id }
+      message is some(bytes) and was_received(id, bytes) and was_confirmed(id)
     }
+  }
+
+  // The store is asked to save every message that isn't too large, and if it does, all are told so.
+  claim if message is not none { saved_state.Database<State>.change<Text> called }
+  claim every reply in result {
+    (reply.outcome is :too_large) == (message is none)
+      and (reply.outcome is :saved(_)) == (saved_state.Database<State>.change<Text> returned _)
   }
 
   outcome: Outcome = if message is some(bytes) { save(envelope, bytes) } else { :too_large }
   envelope.recipients.map(recipient => FinalReply { recipient, outcome })
 }
 
+spec fn was_received(id: Text, bytes: [u8]) -> Bool {
+  any State.receive(state, _, _, _) returned saved_id {
+    saved_id == id and state.has_saved(id, bytes)
+  }
+}
+
+spec fn was_confirmed(id: Text) -> Bool {
+  any saved_state.Database<State>.change<Text>(_, _) returned saved_id { saved_id == id }
+}
+
 // One change saves the report for all of its recipients, and returns once that's on disk.
 fn save(envelope: Envelope, message: [u8]) -> Outcome {
   arrival = Arrival(envelope, message)
-  id = database.change(
-    rules.no_caller(),
-    (state, tx) => state.receive(tx.new_id(), tx.now, arrival),
-  ) catch e {
+  id = database.change(rules.no_caller(), (state, tx) => {
+    // The State that this change hands to the store has the message.
+    claim state.has_saved(result, arrival.message)
+
+    state.receive(tx.new_id(), tx.now, arrival)
+  }) catch e {
     Log.line("can't save a report: {e}")
     return :not_saved
   }
