@@ -60,6 +60,9 @@ fn save(envelope: Envelope, message: [u8]) -> Outcome {
 pub fn FinalReply.line(self) -> Text {
   claim result.starts_with("2") == (@outcome is :saved(_))
 
+  // A report that wasn't saved is put off, and not refused, so the mail system sends it again.
+  claim result.starts_with("4") == (@outcome is :not_saved)
+
   match @outcome {
     :saved(id) => "250 2.0.0 <{@recipient}> Saved as report {id}\r\n"
     :too_large => "552 5.3.4 <{@recipient}> Message too large\r\n"

@@ -37,6 +37,20 @@ pub fn Session.handle(edit self, command: Command, mailboxes: [Address]) -> Step
     else => @owed() == earlier
   }
 
+  // The client only reads the code, so no other answer to RCPT may look like an acceptance.
+  claim if command is :rcpt(_) {
+    result is :reply(reply)
+      and if reply is :recipient_ok { reply.code == 250 } else { reply.code >= 400 }
+  }
+
+  // Within a transaction and its limit, just the bounce mailboxes are accepted.
+  claim if command is :rcpt(recipient) {
+    (result is :reply(:recipient_ok))
+      == (old @phase is :in_transaction(_)
+        and earlier.size < 1_000
+        and is_bounce_mailbox(recipient, mailboxes))
+  }
+
   // A message is taken exactly when someone is there to be answered for it.
   claim (result is :receive_message(_)) == (command is :data and not earlier.is_empty())
 

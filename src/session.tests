@@ -24,7 +24,9 @@ test "the envelope has each accepted recipient in order, with repeats and withou
     :mail("mx"),
     :rcpt(two),
     :rcpt("ann@example.com"),
+    :rcpt("postmaster"),
     :noop,
+    :vrfy,
     :rcpt("ONE@mag.example"),
     :mail("other"),
     :rcpt(two),

@@ -5,7 +5,7 @@ import ./address { Address }
 import ./commands { max_message_size }
 import ./delivery
 import ./replies { Reply }
-import ./session { Session, Step }
+import ./session { Envelope, Session, Step }
 
 const server_name = "bounce-sink"
 const max_command_size = 1_000  // RFC 5321, 4.5.3.1.4, asks for at least 510.
@@ -21,6 +21,13 @@ pub const options: listener.Options = listener.Options {
 }
 
 pub fn handle_connection(edit connection: Connection, mailboxes: [Address]) {
+  // A message is answered for the recipients that the session accepted.
+  claim before take_message(_, envelope) {
+    last Session.handle returned :receive_message(accepted) and accepted == envelope
+  }
+
+  claim never uses delivery.deliver except [take_message]
+
   connection.send("220 {server_name} LMTP ready\r\n")
   var session = Session()
   loop {
@@ -28,13 +35,7 @@ pub fn handle_connection(edit connection: Connection, mailboxes: [Address]) {
     match next_step(edit connection, edit session, mailboxes) {
       :reply(reply) => connection.send(reply.line())
       :list_extensions => connection.send(extension_list())
-      :receive_message(envelope) => {
-        connection.send(Reply.send_message.line())
-        message = read_message(edit connection)
-        final_replies = delivery.deliver(envelope, message)
-        connection.send(final_replies.map(reply => reply.line()).join(""))
-        connection.flush()
-      }
+      :receive_message(envelope) => take_message(edit connection, envelope)
       :close => return connection.send(Reply.goodbye.line())
     }
   }
@@ -44,6 +45,33 @@ fn next_step(edit connection: Connection, edit session: Session, mailboxes: [Add
   line = read_or_skip_line(edit connection, max_command_size) else return :reply(:line_too_long)
   command = commands.parse(line) catch refusal { return :reply(refusal) }
   session.handle(command, mailboxes)
+}
+
+fn take_message(edit connection: Connection, envelope: Envelope) {
+  // What's delivered is what was read.
+  claim before delivery.deliver(given, message) {
+    given == envelope and last read_message returned bytes and bytes == message
+  }
+
+  // The client is sent the 354, and then the final replies, once and in order, and nothing else.
+  claim before Connection.send(_, bytes) {
+    if Connection.send.calls.size == 0 {
+      bytes == Reply.send_message.line().bytes
+    } else {
+      last delivery.deliver returned replies
+        and bytes == replies.map(reply => reply.line()).join("").bytes
+    }
+  }
+
+  claim if succeeds {
+    Connection.send.calls.size == 2 and Connection.flush returned _
+  }
+
+  connection.send(Reply.send_message.line())
+  message = read_message(edit connection)
+  final_replies = delivery.deliver(envelope, message)
+  connection.send(final_replies.map(reply => reply.line()).join(""))
+  connection.flush()
 }
 
 fn extension_list() -> Text {
