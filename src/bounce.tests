@@ -1,4 +1,5 @@
 import codec
+import ./drawn_reports { diagnostic, Fates, Writer }
 import ./samples { entry, report, report_of_parts, status_part }
 
 const ann_delayed = entry("ann@example.com", "delayed", "4.4.1")
@@ -92,4 +93,18 @@ test "an encoded status is decoded" {
   body = codec.base64("Reporting-MTA: dns; mx.example\r\n\r\n{bo_failed}")
   expect statuses(report_of_parts(["{header} base64\r\n\r\n{body}"])) == ["5.1.1"]
   expect statuses(report_of_parts(["{header} rot13\r\n\r\n{body}"])) fails :bad_encoding
+}
+
+// ## Drawn reports
+
+test "whatever the layout, each entry is read as it was written" (fates: Fates, seed: Int) {
+  var writer = Writer(seed)
+  for line_ending in ["\r\n", "\n"] {
+    entries = read_entries(writer.report(fates).replace("\r\n", line_ending))
+    expect entries.size == fates.size
+    for position, fate in fates {
+      expect fate.matches(position, entries[position])
+      expect entries[position].diagnostic == diagnostic(position)
+    }
+  }
 }

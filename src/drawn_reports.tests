@@ -1,0 +1,138 @@
+// Writes a report in any of the layouts that the standards allow, and surrounds each entry with
+// words that would suspend someone if they were misread. It shares no code with the reader.
+import codec
+import random
+import ./delivery_status { Action, Entry }
+import ./samples
+
+pub table Person | address: Str {
+  ann            | "ann@example.com"
+  bo             | "bo@example.com"
+  stranger       | "stranger@example.com"
+}
+
+pub table Class | digit: Int {
+  success       | 2
+  temporary     | 4
+  permanent     | 5
+}
+
+// What became of the mail to one person.
+pub data Fate { person: Person, action: Action, class: Class }
+pub type Fates = List<Fate> where 1 <= it.size <= 4
+
+// Each entry's status and diagnostic have its position, so that none can pass for its neighbor's.
+pub fn Fate.status(self, position: Int) -> Text { "{@class.digit}.1.{position}" }
+
+pub fn diagnostic(position: Int) -> Text { "smtp; {position} Action: failed Status: 5.9.9 (sic" }
+
+pub fn Fate.matches(self, position: Int, entry: Entry) -> Bool {
+  entry.recipient is some(address)
+    and Text(address) == @person.address
+    and entry.action == @action
+    and entry.status == @status(position)
+}
+
+// Everyone fails for good in this report, which is only ever enclosed or quoted in another.
+pub fn decoy_report(boundary: Str) -> Text {
+  failures = Person.all.map(person => samples.entry(person.address, "failed", "5.9.9"))
+  samples.report_of_parts([samples.status_part(failures)], boundary)
+}
+
+const comments: List<Text> = [
+  "(failed)",
+  "(not\r\n 5.9.9)",
+  "(rfc822; bo@example.com)",
+  "(a (nested) failed)",
+  "(\\) 5.9.9)",
+  "(\")",
+]
+
+const other_fields: List<Text> = [
+  "Original-Recipient: rfc822; ann@example.com",
+  "X-Final-Recipient: rfc822; bo@example.com",
+  "X-Action: failed",
+  "Status-Was: 5.9.9",
+  "Remote-MTA: dns; mx.example (",
+  "X-Log:\r\n Final-Recipient: rfc822; bo@example.com\r\n\tAction: failed\r\n Status: 5.9.9",
+]
+
+pub type Writer { rng: random.Rng }
+
+pub fn Writer.new(seed: Int) -> Writer { Writer { rng: random.new(seed) } }
+
+pub fn Writer.report(edit self, fates: [Fate]) -> Text {
+  var parts: List<Text> = [@status_part(fates)]
+  for _ in 0..@rng.below(3) { parts.push(@other_part()) }
+  @rng.shuffle(edit parts)
+  samples.report_of_parts(parts)
+}
+
+fn Writer.other_part(edit self) -> Text {
+  decoy = decoy_report(@one_of(["inner", "out", "outer2", "outer-inner"]))
+  @one_of([
+    "Content-Type: message/rfc822\r\n\r\n{decoy}",
+    "Content-Type: text/rfc822-headers\r\n\r\nContent-Type: message/delivery-status\r\n",
+    "Content-Type: text/plain\r\n\r\nThey wrote\r\n\r\n{decoy}",
+    "\r\n{decoy}",
+    decoy,
+  ])
+}
+
+fn Writer.status_part(edit self, fates: [Fate]) -> Text {
+  var body = "{@label("Reporting-MTA")} dns; mx.example\r\n"
+  for position, fate in fates {
+    body.add(@one_of(["\r\n", "\r\n\r\n", " \r\n"]))
+    body.add(@entry(fate, position))
+  }
+
+  header = "Content-Type: {@in_any_case("message/delivery-status")}\r\n"
+  if @rng.below(4) > 0 { return "{header}\r\n{body}" }
+  lines = body.bytes.chunks(57).map(chunk => "{codec.base64(chunk)}\r\n")
+  "{header}Content-Transfer-Encoding: base64\r\n\r\n{lines.join("")}"
+}
+
+fn Writer.entry(edit self, fate: Fate, position: Int) -> Text {
+  address =
+    @one_of([fate.person.address, "<{fate.person.address}>", "\"{fate.person.name}\"@Example.COM"])
+  address_type = @in_any_case("rfc822")
+  action = @in_any_case(fate.action.name)
+  var fields: List<Text> = [
+    @field("Final-Recipient", [address_type, ";", address]),
+    @field("Action", [action]),
+    @field("Status", [fate.status(position)]),
+    "{@label("Diagnostic-Code")} {diagnostic(position).replace(" ", @one_of([" ", "\r\n "]))}",
+  ]
+
+  for other in other_fields {
+    if @rng.below(4) == 0 { fields.push(other) }
+  }
+
+  @rng.shuffle(edit fields)
+  fields.map(field => "{field}\r\n").join("")
+}
+
+// Spaces, folds and comments may come before or after any of a field's words.
+fn Writer.field(edit self, name: Str, words: [Text]) -> Text {
+  var field = @label(name)
+  for word in words {
+    field.add(@comment())
+    field.add(@one_of(["", " ", "\t", "\r\n ", "\r\n\t"]))
+    field.add(word)
+  }
+
+  field + @comment()
+}
+
+fn Writer.comment(edit self) -> Text {
+  if @rng.below(3) > 0 { return "" }
+  @one_of(["", " ", "\r\n "]) + @one_of(comments)
+}
+
+fn Writer.label(edit self, name: Str) -> Text { @in_any_case(name) + @one_of([":", " :"]) }
+
+fn Writer.in_any_case(edit self, word: Str) -> Text {
+  @one_of([word, word.lower_ascii(), word.upper_ascii()])
+}
+
+fn Writer.one_of(edit self, choices: [Text]) -> Text { choices[@rng.below(choices.size)] }
