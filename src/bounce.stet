@@ -25,8 +25,13 @@ fn status_body(message: [u8]) -> List<u8> fails Unreadable {
     fail Unreadable.not_a_report
   }
 
-  var body: List<u8>? = none
+  // With two Content-Types, the boundary that's used could be an enclosed report's.
+  header = reader.headers()
+  if header.get_all("content-type").size > 1 { fail Unreadable.damaged_mime }
+
+  var body: List<u8>? = none, ending_size = 0
   while next_event(edit reader) is some(event) {
+    ending_size = if event is :other { ending_size + reader.event_bytes().size } else { 0 }
     if event is :headers and reader.headers().content_type() == "message/delivery-status" {
       if body is not none { fail Unreadable.several_status_parts }
       body = decode_body(edit reader)
@@ -34,7 +39,20 @@ fn status_body(message: [u8]) -> List<u8> fails Unreadable {
   }
 
   if reader.saw_stray_line or reader.is_truncated() { fail Unreadable.damaged_mime }
+  if closes_early(header, message.last_items(ending_size)) { fail Unreadable.damaged_mime }
   body else fail Unreadable.no_status_part
+}
+
+// The ending is all that follows the last part. If it has another boundary after the closing one,
+// an enclosed message may have used the same boundary, and its parts been taken for this report's.
+fn closes_early(header: mime.Headers, ending: [u8]) -> Bool {
+  delimiter = "--{header.param_lossy("content-type", "boundary") else return false}"
+  var count = 0
+  for line in ending.split('\n') {
+    if line.starts_with(delimiter) { count += 1 }
+  }
+
+  count > 1
 }
 
 fn is_report(headers: mime.Headers) -> Bool {
@@ -45,9 +63,13 @@ fn is_report(headers: mime.Headers) -> Bool {
 
 // Reads the body of the part whose header was just read.
 fn decode_body(edit reader: mime.Reader) -> List<u8> fails Unreadable {
-  var decoder = mime.Decoder.new(reader.headers().transfer_encoding()), body = List<u8>()
+  encoding = reader.headers().transfer_encoding()
+  var decoder = mime.Decoder.new(encoding), body = List<u8>()
   while next_event(edit reader) is some(:body) { decoder.push(reader.event_bytes(), edit body) }
   decoder.end_strict(edit body) catch _ { fail Unreadable.bad_encoding }
+
+  // Without its last encoded line the rest still decodes, and example.com may become example.co.
+  if encoding is not :identity and not body.ends_with("\n") { fail Unreadable.bad_encoding }
   body
 }
 

@@ -1,5 +1,6 @@
 import codec
-import ./drawn_reports { diagnostic, Fates, Writer }
+import random
+import ./drawn_reports { decoy_report, diagnostic, Fate, Fates, Writer }
 import ./samples { entry, report, report_of_parts, status_part }
 
 const ann_delayed = entry("ann@example.com", "delayed", "4.4.1")
@@ -88,11 +89,41 @@ test "a report with a wrong boundary, or two statuses, is unreadable" {
   ])) fails :several_status_parts
 }
 
+test "a report is unreadable if an enclosed one's parts could pass for its own" {
+  own = status_part([ann_delayed])
+  same = "Content-Type: message/rfc822\r\n\r\n{decoy_report("outer")}"
+  expect statuses(report_of_parts([own, same])) fails :several_status_parts
+  expect statuses(report_of_parts([same, own])) fails :damaged_mime
+  expect statuses(report_of_parts([same])) fails :damaged_mime
+
+  inner = decoy_report("inner")
+  inner_type = inner.lines()[0]
+  expect statuses("{inner_type}\r\n{report_of_parts([own, inner])}") fails :damaged_mime
+}
+
+test "other text after the closing boundary doesn't matter" {
+  expect statuses(report([bo_failed]) + "-- \r\nScanned at --outer\r\n") == ["5.1.1"]
+}
+
 test "an encoded status is decoded" {
   header = "Content-Type: message/delivery-status\r\nContent-Transfer-Encoding:"
   body = codec.base64("Reporting-MTA: dns; mx.example\r\n\r\n{bo_failed}")
   expect statuses(report_of_parts(["{header} base64\r\n\r\n{body}"])) == ["5.1.1"]
+  printable = "Reporting-MTA: dns; mx.example\r\n\r\n{bo_failed.replace("5.1.1", "=35.1=\r\n.1")}"
+  expect statuses(report_of_parts(["{header} quoted-printable\r\n\r\n{printable}"])) == ["5.1.1"]
   expect statuses(report_of_parts(["{header} rot13\r\n\r\n{body}"])) fails :bad_encoding
+}
+
+test "an encoded status that stops partway through an address is unreadable" {
+  header = "Content-Type: message/delivery-status\r\nContent-Transfer-Encoding:"
+  cut = "Reporting-MTA: dns; mx.example\r\n\r\nAction: failed\r\nStatus: 5.1.1\r\n"
+    + "Final-Recipient: rfc822; ann@example.co"
+  part = each(
+    "{header} base64\r\n\r\n{codec.base64(cut)}\r\n",
+    "{header} quoted-printable\r\n\r\n{cut}=",
+    "{header} quoted-printable\r\n\r\n{cut}=\r\n",
+  )
+  expect statuses(report_of_parts([part])) fails :bad_encoding
 }
 
 // ## Drawn reports
@@ -105,6 +136,78 @@ test "whatever the layout, each entry is read as it was written" (fates: Fates, 
     for position, fate in fates {
       expect fate.matches(position, entries[position])
       expect entries[position].diagnostic == diagnostic(position)
+    }
+  }
+}
+
+// ## Damaged reports
+// Damage may make a report unreadable or lose an entry, but mustn't change anyone's fate.
+
+fn expect_no_false_entry(lines: [Text], fates: [Fate]) {
+  :entries(entries) = read_report(lines.join("\r\n")) else return
+  for found in entries.filter(found => found.recipient is not none) {
+    expect any position in 0..fates.size { fates[position].matches(position, found) }
+  }
+}
+
+fn lines_of(message: Str) -> List<Text> { message.lines().map(line => Text(line)) }
+
+type Damage = lost | moved | copied
+
+fn damaged(take lines: List<Text>, damage: Damage, from: Int, to: Int) -> List<Text> {
+  line = if damage is :copied { copy lines[from] } else { lines.remove(from) }
+  if damage is not :lost { lines.insert(to, line) }
+  lines
+}
+
+// Base64 is left out. Its lines break inside words, so moving one can make a well-formed report
+// about some other address, which no reader could tell from a true one.
+test "a line that's lost, moved or copied gives nobody another's fate" (fates: Fates, seed: Int) {
+  var writer = Writer(seed, may_encode: false), rng = random.new(seed)
+  lines = lines_of(writer.report(fates))
+  for damage in Damage.all {
+    for _ in 0..3 {
+      expect_no_false_entry(
+        damaged(lines, damage, rng.below(lines.size), rng.below(lines.size)),
+        fates,
+      )
+    }
+  }
+}
+
+const delayed_and_failed = [
+  Fate { person: :ann, action: :delayed, class: :temporary },
+  Fate { person: :bo, action: :failed, class: :permanent },
+]
+
+const own_part = status_part([
+  entry("ann@example.com", "delayed", "4.1.0"),
+  entry("bo@example.com", "failed", "5.1.1"),
+])
+
+test "nor does any line, wherever it lands, in a report that encloses another" {
+  enclosed = "Content-Type: message/rfc822\r\n\r\n{decoy_report("inner")}"
+  lines = lines_of(
+    report_of_parts(if each(true, false) { [own_part, enclosed] } else { [enclosed, own_part] })
+  )
+  damage = each(Damage.all)
+  for from in 0..lines.size {
+    for to in 0..lines.size {
+      expect_no_false_entry(damaged(lines, damage, from, to), delayed_and_failed)
+    }
+  }
+}
+
+// Losing four lines can leave one well-formed entry that's half Ann's and half Bo's.
+test "nor do any three lost lines" {
+  lines = lines_of(report_of_parts([own_part]))
+  for a in 0..lines.size {
+    for b in 0..a {
+      for c in 0..b {
+        var left = copy lines
+        for lost in [a, b, c] { _ = left.remove(lost) }
+        expect_no_false_entry(left, delayed_and_failed)
+      }
     }
   }
 }

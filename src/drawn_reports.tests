@@ -57,9 +57,11 @@ const other_fields: List<Text> = [
   "X-Log:\r\n Final-Recipient: rfc822; bo@example.com\r\n\tAction: failed\r\n Status: 5.9.9",
 ]
 
-pub type Writer { rng: random.Rng }
+pub type Writer { rng: random.Rng, may_encode: Bool }
 
-pub fn Writer.new(seed: Int) -> Writer { Writer { rng: random.new(seed) } }
+pub fn Writer.new(seed: Int, may_encode: Bool = true) -> Writer {
+  Writer { rng: random.new(seed), may_encode }
+}
 
 pub fn Writer.report(edit self, fates: [Fate]) -> Text {
   var parts: List<Text> = [@status_part(fates)]
@@ -87,7 +89,7 @@ fn Writer.status_part(edit self, fates: [Fate]) -> Text {
   }
 
   header = "Content-Type: {@in_any_case("message/delivery-status")}\r\n"
-  if @rng.below(4) > 0 { return "{header}\r\n{body}" }
+  if not @may_encode or @rng.below(4) > 0 { return "{header}\r\n{body}" }
   lines = body.bytes.chunks(57).map(chunk => "{codec.base64(chunk)}\r\n")
   "{header}Content-Transfer-Encoding: base64\r\n\r\n{lines.join("")}"
 }

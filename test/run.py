@@ -120,6 +120,7 @@ def large_and_odd_reports_are_answered():
         report(b"a:\r\n" * (room // 4)),
         report(b"\r\nStatus: " + b"(" * room),
         report(b"\r\n--b\r\n" * (room // 7)),
+        report(failure(200)) + b"--b\r\n" * (room // 5),
     ):
         assert deliver(message) == [250]
         assert "unreadable" in newest_report()
