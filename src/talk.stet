@@ -68,7 +68,7 @@ fn take_message(edit connection: Connection, envelope: Envelope) {
   }
 
   connection.send(Reply.send_message.line())
-  message = read_message(edit connection)
+  message = read_message(edit connection, max_message_size)
   final_replies = delivery.deliver(envelope, message)
   connection.send(final_replies.map(reply => reply.line()).join(""))
   connection.flush()
@@ -81,10 +81,10 @@ fn extension_list() -> Text {
 
 // Reads through the line that is a single dot, and removes the dot that the client put before any
 // other line that began with one. Returns none if the message was too large.
-fn read_message(edit connection: Connection) -> List<u8>? {
+fn read_message(edit connection: Connection, max_size: Int) -> List<u8>? {
   var message = List<u8>()
   loop {
-    room = max_message_size - message.size
+    room = max_size - message.size
     line = read_or_skip_line(edit connection, room + ".".size) else break
     if line == "." { return message }
     text = line.strip_prefix(".") else line
