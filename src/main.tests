@@ -4,6 +4,7 @@ import server/scenarios {
   anonymous, checkpoint, close, connect_to, power_loss, run_command, send_sigterm, set_disk_fault,
   start, wait, write_bytes, Reply, TestClient,
 }
+import ./drawn_reports { diagnostic, Fate, Fates, Person, Writer }
 import ./samples { entry, report }
 
 with scenarios
@@ -303,6 +304,113 @@ test "every route needs a staff token" {
       for path in ["/mailing-list", "/suspensions", "/reports", "/reports/1"] {
         expect stranger.get(path).status() == 401
       }
+    }
+  })
+}
+
+// ## The whole server against a plain model
+
+type Event =
+  | supply(has_ann: Bool, has_bo: Bool)
+  | bounce(Fates, seed: u8)
+  | bounce_cut_short(Fates)
+  | failure(Person)
+  | repeat(which: u8)
+  | lift(Person)
+  | power_loss
+
+type Events = List<Event> where it.size <= 12
+
+data Reason { status: Text, diagnostic: Text, report: Text }
+data Delivered { id: Text, message: Text }
+
+type Model {
+  listed: List<Person> = [:ann, :bo],
+  reasons: Map<Person, Reason> = Map(),
+  saved: List<Delivered> = [],
+}
+
+// The fates are what a reader should find in the message.
+fn Model.bounce(edit self, message: Str, fates: [Fate]) {
+  id = deliver(message)
+  if @saved.first_where(earlier => earlier.message == message) is some(earlier) {
+    expect id == earlier.id
+    return
+  }
+
+  @saved.push(Delivered { id, message })
+  for position, fate in fates {
+    is_final = fate.action is :failed and fate.class is :permanent
+    if is_final and @listed.has(fate.person) and not @reasons.has(fate.person) {
+      @reasons[fate.person] = Reason {
+        status: fate.status(position),
+        diagnostic: diagnostic(position),
+        report: id,
+      }
+    }
+  }
+}
+
+fn Model.play(edit self, event: Event) {
+  match event {
+    :supply(has_ann, has_bo) => {
+      @listed = [Person.ann, :bo].filter(person => if person is :ann { has_ann } else { has_bo })
+      expect put_list(@listed.map(person => "{person.address}\n").join("")).status() == 200
+    }
+    :bounce(fates, seed) => @bounce(written(fates, seed), fates)
+    :bounce_cut_short(fates) => @bounce(written(fates, 0).trim_suffix("--outer--\r\n"), [])
+    :failure(person) => {
+      fates = [Fate { person, action: :failed, class: :permanent }]
+      @bounce(written(fates, @saved.size), fates)
+    }
+    :repeat(which) => if not @saved.is_empty() { @bounce(@saved[which % @saved.size].message, []) }
+    :lift(person) => {
+      status = pat().delete("/suspensions/{person.address}").status()
+      expect status == if @reasons.swap_remove(person) is none { 404 } else { 204 }
+    }
+    :power_loss => {
+      power_loss()
+      start([])
+    }
+  }
+}
+
+fn written(fates: [Fate], seed: Int) -> Text {
+  var writer = Writer(seed)
+  writer.report(fates)
+}
+
+fn Model.expect_staff_to_see_it(self) {
+  mailed = @listed.filter(person => not @reasons.has(person))
+  expect mailing_list() == mailed.map(person => "{person.address}\n").join("")
+
+  page = pat().get("/suspensions")
+  expect page.int_at("suspensions.size") == @reasons.size
+  for i, person in Person.all.filter(person => @reasons.has(person)) {
+    expect page.text_at("suspensions.{i}.address") == person.address
+    expect @reasons.get(person) == Reason {
+      status: page.text_at("suspensions.{i}.status"),
+      diagnostic: page.text_at("suspensions.{i}.diagnostic"),
+      report: page.text_at("suspensions.{i}.report"),
+    }
+  }
+
+  expect pat().get("/reports").int_at("reports.size") == @saved.size
+}
+
+test "after any events, staff see the list, the reasons and the reports that they should" (
+  events: Events,
+) {
+  with_server(() => {
+    _ = put_list(ann_and_bo)
+    var model = Model {}
+    for event in events {
+      model.play(event)
+      model.expect_staff_to_see_it()
+    }
+
+    for saved in model.saved {
+      expect pat().get("/reports/{saved.id}").body == saved.message
     }
   })
 }
