@@ -1,9 +1,10 @@
 // These tests run the real main on a simulated network, disk and clock.
 import tasks
 import server/scenarios {
-  anonymous, checkpoint, close, connect_to, power_loss, run_command, send_sigterm, set_disk_fault,
-  start, wait, write_bytes, Reply, TestClient,
+  anonymous, as_user, checkpoint, close, connect_to, power_loss, run_command, send_sigterm,
+  set_disk_fault, start, wait, write_bytes, Reply, TestClient,
 }
+import server/two_worlds
 import ./drawn_reports { diagnostic, Fate, Fates, Person, Writer }
 import ./samples { entry, report }
 
@@ -22,7 +23,9 @@ fn with_server(scenario: fn()) {
   )
 }
 
-fn pat() -> TestClient { anonymous().with_header("authorization", "Bearer {token}") }
+fn pat() -> TestClient {
+  as_user("pat").with_header("authorization", "Bearer {token}")
+}
 
 fn put_list(list: Str) -> Reply { pat().put("/subscribers", list, :text) }
 
@@ -296,6 +299,8 @@ test "a list with a bad line changes nothing" {
   })
 }
 
+// ## Outsiders
+
 test "every route needs a staff token" {
   with_server(() => {
     for stranger in [anonymous(), anonymous().with_header("authorization", "Bearer guess")] {
@@ -305,6 +310,36 @@ test "every route needs a staff token" {
         expect stranger.get(path).status() == 401
       }
     }
+  })
+}
+
+// This calls every route that there is, including any that's added later.
+test "without a token, no route tells who is listed or suspended" {
+  two_worlds.run(with_server, worlds => {
+    outsiders = [anonymous(), anonymous().with_header("authorization", "Bearer guess")]
+    _ = worlds.secretly(owner: pat(), outsiders: outsiders, () => {
+      _ = put_list(ann_and_bo)
+      _ = deliver(ann_failed)
+      pat().get("/suspensions")
+    })
+
+    worlds.also_get(["/suspensions/{ann}"])
+  })
+}
+
+test "nor does an LMTP reply" {
+  with_server(() => {
+    _ = put_list(each("", ann_and_bo))
+    if each(false, true) { _ = deliver(report([entry(ann, "failed", "5.2.1")])) }
+    begin_message("mx", [one])
+    [saved] = send("mx", "{ann_failed}.\r\n") else panic("one recipient gets one reply")
+    id = pat().get("/reports").text_at("reports.0.id")
+    expect saved == "250 2.0.0 <{one}> Saved as report {id}"
+    expect send("mx", "VRFY {ann}\r\nMAIL FROM:<{ann}>\r\nRCPT TO:<{ann}>\r\n") == [
+      "252 2.0.0 Can't verify addresses, so try RCPT",
+      "250 2.1.0 Sender OK",
+      "550 5.1.1 No such bounce mailbox",
+    ]
   })
 }
 

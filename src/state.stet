@@ -80,6 +80,12 @@ pub State is saved_state.Stored {
     kept_digests = tx.keeps_rule("a saved message is always known by its digest", are_known)
     proved require kept_digests
 
+    // Only a staff token gives a change a user. A proof can't see the sign-in, so this is guarded.
+    is_permitted = tx.user_id != ""
+      or (after.subscribers.all_changes(before.subscribers, (_, _, _) => false)
+        and after.suspensions.all_old_rows(before.suspensions, _ => false))
+    tx.guard_rule("only staff change the list or lift a suspension", is_permitted)
+
     // This one isn't checked as the server runs, since that would mean reading each report again.
     if not tx.skips_proof {
       proved require if before.has_true_reasons() { after.has_true_reasons() }

@@ -51,10 +51,10 @@ test "a message is saved even if a different one has its digest" {
 // These tests break each rule on purpose, which the server never does.
 
 // Returns whether the rules allow this edit, starting from a State that has the message as r1.
-fn is_allowed(message: Str = "hello", make_edit: fn(edit State)) -> Bool {
+fn is_allowed(message: Str = "hello", user: Str = "pat", make_edit: fn(edit State)) -> Bool {
   var before = state_with_list()
   _ = before.receive("r1", Moment.epoch(), Arrival(envelope, message))
-  var after = copy before, tx = saved_state.fake_tx("", Moment.epoch())
+  var after = copy before, tx = saved_state.fake_tx(user, Moment.epoch())
   make_edit(edit after)
   saved_state.run_rules(before, after, edit tx)
   tx.broken_rule is none
@@ -83,6 +83,15 @@ test "a suspension can be lifted, but its reason can't be replaced" {
   suspension = Suspension { since: Moment.epoch(), report_id: "r1", entry: later }
   expect not is_allowed(ann_failed, state => state.suspensions.put(ann, suspension))
   expect is_allowed(ann_failed, state => state.suspensions.remove(ann))
+}
+
+test "only staff can change the list or lift a suspension" {
+  user = each("pat", "")
+  is_staff = user == "pat"
+  expect is_allowed(ann_failed, user, state => state.suspensions.remove(ann)) == is_staff
+  expect is_allowed(ann_failed, user, state => state.subscribers.remove(bo)) == is_staff
+  expect is_allowed(ann_failed, user, state => state.subscribers.put(stranger, Subscriber {}))
+    == is_staff
 }
 
 test "a report can't be removed or rewritten" {
