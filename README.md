@@ -36,10 +36,28 @@ After a message, each accepted recipient gets 250 if it's on disk, 451 if it may
 - **Addresses** are ASCII, of the type `rfc822`. An entry for any other, or for one with a domain in square brackets or a backslash, matches nobody.
 
 ## What's proved
-The proofs take the store library's word for how it keeps rows.
-- Given the entries that were read from a new message, it suspends exactly the listed subscribers whose own entry is `failed` with a status that begins with 5. If it's unreadable, or only reports good news or temporary trouble for someone, nothing changes for them. **Reading the entries from the message, and standardizing addresses, are only tested.**
-- No change to the store can suspend someone without such an entry and a saved report, remove a report, or alter its message. Those rules are also checked before every save.
-- The mailing list is exactly the subscribers who aren't suspended, and replacing the list leaves the suspensions alone.
-- A message's recipients are exactly those that were accepted in its transaction, and one final reply is made for each, in order. A reply is a success only after the store has confirmed the change. Which recipients are accepted, and writing the replies to the socket, are only tested.
+The proofs take the store library's word for how it keeps rows, and that a change which it confirms is on disk.
 
-The rest is only tested. That includes the LMTP syntax, the staff's routes and tokens, and that a confirmed report survives crashes, power failures and disk faults. test/run.py runs the built server on the largest messages and lists.
+**Who is suspended**
+- A new message suspends exactly the listed subscribers whose own entry is `failed` with a status that begins with 5. If it's unreadable, or only reports good news or temporary trouble for someone, nothing changes for them. The entries are whatever the reader finds in the message's bytes. **That it finds the right ones, and standardizes addresses rightly, is only tested.**
+- A message that's sent again gets the same id and suspends nobody, unless a different message with the same SHA-256 came before it. No message changes the list or lifts a suspension.
+- The mailing list is exactly the subscribers who aren't suspended. Replacing the list changes nothing else. Lifting a suspension leaves the other suspensions, the list and the reports as they were. Reading the list that staff supply is only tested.
+
+**Why they're suspended**
+- No change to the store can suspend someone without their own permanent failure and a saved report, replace a suspension's first reason, remove a report, or alter its message. Those rules are also checked before every save.
+- Starting from an empty store, each suspension's status and diagnostic are those of that subscriber's own entry, as read from the saved bytes of the report that it names. Nothing checks that again for a suspension that an earlier version saved. Staff's view of a suspension has that status, diagnostic and report. Its JSON, the paging and the download are only tested.
+
+**The replies**
+- Within a transaction, a recipient is accepted exactly when it's a bounce mailbox and fewer than 1,000 came before it. Any other gets a code of 400 or more. Matching an address to a mailbox is only tested.
+- A message's recipients are exactly those that were accepted in its transaction. Unless the connection ends first, it's given the 354, then one final reply for each of them, in order, and nothing else in between. That every accepted DATA gets this far, and each reply's wording after its first digit, are only tested.
+- A final reply is a success exactly when the store has confirmed the change. Its id then names a saved report with just the bytes that were read, whether the message is new or sent again. If the store doesn't confirm, the refusal is a temporary one. **Where a message ends, its size limit and the removal of doubled dots are only tested.**
+
+## What's checked as it runs
+A change to the list, or one that lifts a suspension, isn't saved unless a signed-in member of staff made it.
+
+## What's only tested
+- **Reading a report.** Drawn reports vary field order, case, folding, comments and Base64, among enclosed and quoted reports. Each entry has to be read as it was written. With a line lost, moved or copied, nobody may get another's action or status. Damage that leaves a well-formed report can't be noticed, such as a moved diagnostic, a moved line of Base64, or four lost lines that join halves of two entries.
+- **LMTP's syntax.** Drawn sessions are pipelined and split across reads, and their replies and saved bytes are compared with a plain model's.
+- **The staff's routes** are compared with a plain model over drawn lists, bounces, repeats, lifts and power failures. Without a token, neither they nor the LMTP replies tell who is listed or suspended.
+- **A confirmed report survives** crashes, power failures and disk faults, and clients may deliver at the same time.
+- test/run.py runs the built server on the largest messages and lists.
