@@ -101,6 +101,21 @@ test "a report is unreadable if an enclosed one's parts could pass for its own" 
   expect statuses("{inner_type}\r\n{report_of_parts([own, inner])}") fails :damaged_mime
 }
 
+test "so is one that shares its boundary with an enclosed one, and has one closing between them" {
+  same = "Content-Type: message/rfc822\r\n\r\n{decoy_report("outer")}"
+  cut_short =
+    "{report_of_parts([same, status_part([ann_delayed])]).cut_text("--outer--").0}--outer--"
+  returned_in_part = report_of_parts([same.trim_suffix("--outer--\r\n")])
+  expect statuses(each(cut_short, returned_in_part)) fails :damaged_mime
+}
+
+test "so is one whose header also names an enclosed one's boundary" {
+  message = report_of_parts([status_part([ann_delayed]), decoy_report("inner")])
+  expect statuses(
+    message.replace(" boundary=outer", "\r\n boundary=inner;\r\n boundary=outer")
+  ) fails :damaged_mime
+}
+
 test "other text after the closing boundary doesn't matter" {
   expect statuses(report([bo_failed]) + "-- \r\nScanned at --outer\r\n") == ["5.1.1"]
 }
