@@ -226,3 +226,60 @@ test "nor do any three lost lines" {
     }
   }
 }
+
+// ## Enclosed reports
+// Whatever else is made of a message, the entries of a report inside it are never its own.
+
+fn expect_no_decoy(lines: [Text]) {
+  :entries(entries) = read_report(lines.join("\r\n")) else return
+  expect not entries.any(found => found.status == "5.9.9")
+}
+
+// The outer boundary may look like an encoded word, which a header's reader would decode.
+const boundaries: List<Text> = ["outer", "=?utf-8?q?outer?="]
+
+// Writes each report's Content-Type on one line, or with a line for each parameter.
+fn with_layout(message: Str, boundary: Str, is_folded: Bool) -> Text {
+  gap = if is_folded { "\r\n\t" } else { " " }
+  message.replace(
+    "; report-type=delivery-status; boundary={boundary}\r\n",
+    ";{gap}boundary=\"{boundary}\";{gap}report-type=delivery-status\r\n",
+  )
+}
+
+// The other report may be attached, quoted or nested, and may use the same boundary.
+fn enclosing(boundary: Str, shares_boundary: Bool, is_folded: Bool) -> Text {
+  inner = if shares_boundary { boundary } else { "inner" }
+  each("Content-Type: message/rfc822\r\n\r\n", "\r\nThey wrote\r\n", "")
+    + with_layout(decoy_report(inner), inner, is_folded)
+}
+
+test "an enclosed report isn't read, wherever it or the message is cut short" {
+  boundary = each(boundaries)
+  is_folded = each(false, true)
+  enclosed = lines_of(enclosing(boundary, each(false, true), is_folded))
+  own = each(own_part, own_part.replace("/delivery-status", "/global-delivery-status"))
+  for kept in 0..=enclosed.size {
+    other = enclosed[..kept].join("\r\n")
+    layouts: List<List<Text>> = [[own, other], [other, own], [other]]
+    for parts in layouts {
+      lines = lines_of(with_layout(report_of_parts(parts, boundary), boundary, is_folded))
+      for size in 0..=lines.size { expect_no_decoy(lines[..size]) }
+    }
+  }
+}
+
+test "nor is it when any line is lost, or any of its lines strays into the top header" {
+  boundary = each(boundaries)
+  is_folded = each(false, true)
+  other = enclosing(boundary, each(false, true), is_folded)
+  message =
+    report_of_parts(if each(true, false) { [own_part, other] } else { [other, own_part] }, boundary)
+  lines = lines_of(with_layout(message, boundary, is_folded))
+  header_size = lines.find("") else panic("a blank line ends the header")
+  for damage in Damage.all {
+    for from in 0..lines.size {
+      for to in 0..=header_size { expect_no_decoy(damaged(lines, damage, from, to)) }
+    }
+  }
+}
