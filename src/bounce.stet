@@ -29,30 +29,55 @@ fn status_body(message: [u8]) -> List<u8> fails Unreadable {
   header = reader.headers()
   if header.get_all("content-type").size > 1 { fail Unreadable.damaged_mime }
 
-  var body: List<u8>? = none, ending_size = 0
+  var body: List<u8>? = none, lead_size = 0, ending_size = 0
   while next_event(edit reader) is some(event) {
-    ending_size = if event is :other { ending_size + reader.event_bytes().size } else { 0 }
+    size = reader.event_bytes().size
+    ending_size = if event is :other { ending_size + size } else { 0 }
     if event is :headers and reader.headers().content_type() == "message/delivery-status" {
       if body is not none { fail Unreadable.several_status_parts }
       body = decode_body(edit reader)
     }
+
+    if body is none { lead_size += size }
   }
 
   if reader.saw_stray_line or reader.is_truncated() { fail Unreadable.damaged_mime }
-  if closes_early(header, message.last_items(ending_size)) { fail Unreadable.damaged_mime }
-  body else fail Unreadable.no_status_part
+  status = take body else fail Unreadable.no_status_part
+  lead = message[header.raw.size..][..lead_size]
+  ending = message.last_items(ending_size)
+  if opens_another_report(lead) or closes_early(ending) { fail Unreadable.damaged_mime }
+  status
 }
 
-// The ending is all that follows the last part. If it has another boundary after the closing one,
-// an enclosed message may have used the same boundary, and its parts been taken for this report's.
-fn closes_early(header: mime.Headers, ending: [u8]) -> Bool {
-  delimiter = "--{header.param_lossy("content-type", "boundary") else return false}"
-  var count = 0
-  for line in ending.split('\n') {
-    if line.starts_with(delimiter) { count += 1 }
+// The lead is all that comes between the message's header and its status part. If another report
+// begins there and hasn't had a status of its own, this one may be that report's.
+fn opens_another_report(lead: [u8]) -> Bool {
+  var open_reports = 0
+  for line in lead.split('\n') {
+    if declares_type(line, "multipart/report") { open_reports += 1 }
+    if declares_type(line, "message/delivery-status") and open_reports > 0 { open_reports -= 1 }
   }
 
-  count > 1
+  open_reports > 0
+}
+
+// A folded Content-Type may have its value on a line by itself.
+fn declares_type(line: [u8], content_type: Str) -> Bool {
+  value = match line.cut(':') {
+    (name, some(rest)) if name.trim().equals_no_case_ascii("content-type") => rest
+    else => line
+  }
+
+  value.trim_start().first_items(content_type.size).equals_no_case_ascii(content_type)
+}
+
+// The ending is all that follows the last part, so it begins with the closing boundary. If it has
+// another, an enclosed message may have used the same one, and its parts been taken for this
+// report's. The boundary isn't taken from the header, since reading it there may decode it.
+fn closes_early(ending: [u8]) -> Bool {
+  (closing, some(rest)) = ending.trim_start().cut('\n') else return false
+  delimiter = closing.trim_end().strip_suffix("--") else closing
+  rest.split('\n').any(line => line.starts_with(delimiter))
 }
 
 fn is_report(headers: mime.Headers) -> Bool {

@@ -116,6 +116,12 @@ test "so is one whose header also names an enclosed one's boundary" {
   ) fails :damaged_mime
 }
 
+test "a report may mention its own type, and may enclose one that's cut short after its status" {
+  enclosed = "Content-Type: message/rfc822\r\n\r\n{decoy_report("inner").lines()[0]}"
+  parts = [Text("\r\nThis is a multipart/report message."), status_part([bo_failed]), enclosed]
+  expect statuses(report_of_parts(parts)) == ["5.1.1"]
+}
+
 test "other text after the closing boundary doesn't matter" {
   expect statuses(report([bo_failed]) + "-- \r\nScanned at --outer\r\n") == ["5.1.1"]
 }
