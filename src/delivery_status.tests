@@ -58,6 +58,12 @@ test "a missing or misplaced blank line makes the report unreadable" {
   expect parse("{opening.trim()}\r\n{ann}{failed}\r\n{bo}{failed}") fails :bad_opening_fields
 }
 
+test "so do two entries that are joined, with each one's Original-Recipient" {
+  joined = "{ann}Original-Recipient: rfc822; ann@example.com\r\n"
+    + "Original-Recipient: rfc822; bo@example.com\r\n{failed}"
+  expect parse("{opening}{joined}") fails :repeated_field
+}
+
 test "so does anything else that's missing or malformed" {
   expect parse(each("", opening)) fails :no_entries
   expect parse("{ann}{failed}") fails :bad_opening_fields
