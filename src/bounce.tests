@@ -233,6 +233,31 @@ test "nor do any three lost lines" {
   }
 }
 
+// The fields that name a person come in either order, and the others before, between or after them.
+fn entry_lines(person: Str, fate: [Text], order: Int) -> List<Text> {
+  var lines = ["Final", "Original"].map(kind => "{kind}-Recipient: rfc822; {person}")
+  if order % 2 == 1 { lines.reverse() }
+  for line in fate { lines.insert(order / 2, line) }
+  lines
+}
+
+// With fewer names than that, what's left could be a true entry for mail that was forwarded.
+test "however many lines are lost, an entry that's left with three names isn't read" {
+  order = each(0..6)
+  lines = entry_lines("ann@example.com", ["Action: delayed", "Status: 4.1.0"], order)
+    + [Text("")]
+    + entry_lines("bo@example.com", ["Action: failed", "Status: 5.1.1"], order)
+  for kept in 0..(1 << lines.size) {
+    var left = List<Text>()
+    for i, line in lines {
+      if (kept >> i) % 2 == 1 { left.push(line) }
+    }
+
+    if left.has("") or left.count(line => line.contains("@")) < 3 { continue }
+    expect read_report(report([left.join("\r\n")])) is :unreadable(_)
+  }
+}
+
 // ## Enclosed reports
 // Whatever else is made of a message, the entries of a report inside it are never its own.
 
