@@ -14,7 +14,7 @@
 5. Staff can always see why someone is suspended, and nobody else can see or change anything.
 
 ## Other rules
-- One malformed entry makes its whole report unreadable, since a misplaced blank line could give one person another's status. So does a missing `Reporting-MTA` or closing MIME boundary, a second status part, or having over 10,000 entries.
+- One malformed entry makes its whole report unreadable, since a misplaced blank line could give one person another's status. So does an entry with two `Original-Recipient` fields, a missing `Reporting-MTA` or closing MIME boundary, a second status part, or having over 10,000 entries.
 - A report is also unreadable if an enclosed report could pass for it: if another report begins before its status part and has no status by then, if its header has two `Content-Type` fields, or if its boundary comes again after the closing one. A report is unreadable too if its status is encoded, as in Base64, and decodes to text with no final line ending, since its last address may be cut short.
 - One permanent failure suspends a subscriber, whatever their other entries in that report say.
 - A report is checked against the list as it is when the report first arrives, and never again. So supply the list before the first bounce.

@@ -17,13 +17,14 @@ pub data Entry { recipient: Address?, action: Action, status: Text, diagnostic: 
 // that's still trying may report `delayed` with any status.
 pub fn Entry.is_permanent_failure(self) -> Bool { @action is :failed and @status.starts_with("5") }
 
-// The fields that are read. Others are skipped.
-table Field       | label: Str {
-  reporting_mta   | "Reporting-MTA"
-  final_recipient | "Final-Recipient"
-  action          | "Action"
-  status          | "Status"
-  diagnostic_code | "Diagnostic-Code"
+// The fields that are read, and that a group may have only once. Others are skipped.
+table Field          | label: Str {
+  reporting_mta      | "Reporting-MTA"
+  original_recipient | "Original-Recipient"  // Only to notice two entries that are joined.
+  final_recipient    | "Final-Recipient"
+  action             | "Action"
+  status             | "Status"
+  diagnostic_code    | "Diagnostic-Code"
 }
 
 // The unfolded values between two blank lines.
