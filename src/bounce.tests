@@ -1,5 +1,6 @@
 import codec
 import random
+import tasks
 import ./drawn_reports { decoy_report, diagnostic, Fate, Fates, Writer }
 import ./samples { entry, report, report_of_parts, status_part }
 
@@ -313,4 +314,24 @@ test "nor is it when any line is lost, or any of its lines strays into the top h
       for to in 0..=header_size { expect_no_decoy(damaged(lines, damage, from, to)) }
     }
   }
+}
+
+// ## Memory
+// A connection that runs out of memory is dropped with no final reply.
+
+// A test fails if its isolated work goes over a limit.
+fn expect_little_memory(message: [u8]) {
+  _ = tasks.isolated(limits: tasks.Limits { memory: 20 * message.size }, () => read_report(message))
+}
+
+fn encoded_report(encoding: Str, body: Str) -> Text {
+  report_of_parts([
+    "Content-Type: message/delivery-status\r\nContent-Transfer-Encoding: {encoding}\r\n\r\n{body}",
+  ])
+}
+
+// In uuencode, a line that's only an underscore stands for 63 zeros.
+test "a status in uuencode takes little memory" {
+  body = "begin 644 a\r\n{"_\r\n".repeat(100_000)}`\r\nend\r\n"
+  expect_little_memory(encoded_report("x-uuencode", body))
 }
