@@ -335,3 +335,22 @@ test "a status in uuencode takes little memory" {
   body = "begin 644 a\r\n{"_\r\n".repeat(100_000)}`\r\nend\r\n"
   expect_little_memory(encoded_report("x-uuencode", body))
 }
+
+const encodings: List<Text> = ["7bit", "base64", "quoted-printable", "x-uuencode", "x-unknown"]
+
+const beginnings: List<Text> = [
+  "",
+  "begin 644 a\r\n",
+  "Reporting-MTA: dns; mx.example\r\n\r\nFinal-Recipient: rfc822;",
+]
+
+test "so does a status in any encoding, whatever byte fills it" {
+  set_time_limit(120s)
+  whole = encoded_report(each(encodings), "{each(beginnings)}FILLER\r\n")
+  has_short_lines = each(false, true)
+  for byte in 0..=255 {
+    filler =
+      List.filled_by(30_000, i => if has_short_lines and i % 2 == 1 { '\n' } else { u8(byte) })
+    expect_little_memory(whole.bytes.replace("FILLER", filler))
+  }
+}
