@@ -32,7 +32,7 @@ After a message, each accepted recipient gets 250 if it's on disk, 451 if it may
 
 ## What's left out of the standards
 - **LMTP** has LHLO, MAIL, RCPT, DATA, RSET, NOOP, VRFY (always 252) and QUIT, with PIPELINING, ENHANCEDSTATUSCODES, 8BITMIME and SIZE. It leaves out CHUNKING, STARTTLS, AUTH, SMTPUTF8, the DSN parameters, EXPN and HELP. It adds no trace headers, and has no postmaster unless a `--mailbox` names one.
-- **Reports** are read from a `multipart/report` message's own `message/delivery-status` part, and only by `Final-Recipient`, `Action`, `Status` and `Diagnostic-Code`. Bounces in free text, forwarded reports and `message/global-delivery-status` are saved as unreadable.
+- **Reports** are read from a `multipart/report` message's own `message/delivery-status` part, and only by `Final-Recipient`, `Action`, `Status` and `Diagnostic-Code`. Bounces in free text, forwarded reports, a status in uuencode and `message/global-delivery-status` are saved as unreadable.
 - **Addresses** are ASCII, of the type `rfc822`. An entry for any other, or for one with a domain in square brackets or a backslash, matches nobody.
 
 ## What's proved

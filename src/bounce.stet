@@ -89,6 +89,10 @@ fn is_report(headers: mime.Headers) -> Bool {
 // Reads the body of the part whose header was just read.
 fn decode_body(edit reader: mime.Reader) -> List<u8> fails Unreadable {
   encoding = reader.headers().transfer_encoding()
+
+  // This isn't one of MIME's encodings, and it can decode to 30 times its size.
+  if encoding is :uuencode { fail Unreadable.bad_encoding }
+
   var decoder = mime.Decoder.new(encoding), body = List<u8>()
   while next_event(edit reader) is some(:body) { decoder.push(reader.event_bytes(), edit body) }
   decoder.end_strict(edit body) catch _ { fail Unreadable.bad_encoding }

@@ -320,8 +320,9 @@ test "nor is it when any line is lost, or any of its lines strays into the top h
 // A connection that runs out of memory is dropped with no final reply.
 
 // A test fails if its isolated work goes over a limit.
-fn expect_little_memory(message: [u8]) {
-  _ = tasks.isolated(limits: tasks.Limits { memory: 20 * message.size }, () => read_report(message))
+fn expect_cheap_refusal(message: [u8]) {
+  limits = tasks.Limits { memory: 20 * message.size }
+  expect tasks.isolated(limits: limits, () => read_report(message)) is :unreadable(_)
 }
 
 fn encoded_report(encoding: Str, body: Str) -> Text {
@@ -333,7 +334,7 @@ fn encoded_report(encoding: Str, body: Str) -> Text {
 // In uuencode, a line that's only an underscore stands for 63 zeros.
 test "a status in uuencode takes little memory" {
   body = "begin 644 a\r\n{"_\r\n".repeat(100_000)}`\r\nend\r\n"
-  expect_little_memory(encoded_report("x-uuencode", body))
+  expect_cheap_refusal(encoded_report("x-uuencode", body))
 }
 
 const encodings: List<Text> = ["7bit", "base64", "quoted-printable", "x-uuencode", "x-unknown"]
@@ -350,7 +351,7 @@ test "so does a status in any encoding, whatever byte fills it" {
   has_short_lines = each(false, true)
   for byte in 0..=255 {
     filler =
-      List.filled_by(30_000, i => if has_short_lines and i % 2 == 1 { '\n' } else { u8(byte) })
-    expect_little_memory(whole.bytes.replace("FILLER", filler))
+      List.filled_by(10_000, i => if has_short_lines and i % 2 == 1 { '\n' } else { u8(byte) })
+    expect_cheap_refusal(whole.bytes.replace("FILLER", filler))
   }
 }
