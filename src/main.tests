@@ -185,6 +185,16 @@ test "a message that's sent again is saved once, and doesn't undo a lifted suspe
   })
 }
 
+test "a report lists a mailbox once, however it was spelled" {
+  with_server(() => {
+    for spelling in [one, "One@mag.example", `"one"@MAG.example`] {
+      _ = deliver("hi\r\n", spelling)
+    }
+
+    expect pat().get("/reports").json_at("reports.0.mailboxes") == `["one@mag.example"]`
+  })
+}
+
 test "a message that's dropped before its final dot isn't saved, and suspends nobody" {
   with_server(() => {
     _ = put_list(ann_and_bo)
