@@ -195,6 +195,41 @@ test "a report lists a mailbox once, however it was spelled" {
   })
 }
 
+data Spelling { is_first: Bool, capitals: u16, is_quoted: Bool }
+
+fn Spelling.mailbox(self) -> Str {
+  if @is_first { one } else { two }
+}
+
+fn Spelling.written(self) -> Text {
+  var text = ""
+  for i, c in @mailbox().char_list() {
+    text.add(if (Int(@capitals) >> i) % 2 == 1 { "{c}".upper_ascii() } else { "{c}" })
+  }
+
+  if @is_quoted { "\"{text.replace("@", "\"@")}" } else { text }
+}
+
+type Spellings = List<Spelling> where 1 <= it.size <= 4
+type Deliveries = List<Spellings> where 1 <= it.size <= 3
+
+test "however often it's sent, a report lists just the server's mailboxes that it reached" (
+  deliveries: Deliveries,
+) {
+  with_server(() => {
+    var reached = List<Text>()
+    for spellings in deliveries {
+      recipients = spellings.map(spelling => spelling.written())
+      begin_message("mx", recipients.map(recipient => recipient[..]))
+      expect end_message("mx", "hi\r\n") == recipients.map(recipient => "250 2.0.0 <{recipient}>")
+      close("mx")
+
+      for spelling in spellings { reached.push_unique("\"{spelling.mailbox()}\"") }
+      expect pat().get("/reports").json_at("reports.0.mailboxes") == "[{reached.join(",")}]"
+    }
+  })
+}
+
 test "a message that's dropped before its final dot isn't saved, and suspends nobody" {
   with_server(() => {
     _ = put_list(ann_and_bo)
