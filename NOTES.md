@@ -23,7 +23,7 @@
 - A suspension shows the first 1,000 bytes of the diagnostic. The saved message has all of it.
 - Reports are kept forever, with the mail that they enclose.
 - A list may have 32 MiB, and is refused whole if a line is neither blank nor an address. Bounces wait while it's replaced, which takes several seconds for a million new addresses.
-- Bounce mailboxes ignore case. Any sender is accepted, and not just the empty one.
+- Bounce mailboxes ignore case, and a report lists each once, in lower case. Any sender is accepted, and not just the empty one.
 - A message may have 1,000 recipients, and one that's given twice is answered twice.
 - Only CRLF ends an LMTP line. A command may have 1,000 bytes, and a bad one doesn't close the connection.
 - A client is dropped after five minutes of silence, or if a message takes over ten minutes to arrive.

@@ -101,8 +101,17 @@ fn Session.end_transaction(edit self) -> Step {
   :receive_message(envelope)
 }
 
-// These are the magazine's own mailboxes, so unlike a subscriber's address they ignore case.
 fn is_bounce_mailbox(recipient: Str, mailboxes: [Address]) -> Bool {
   address = Address.parse(recipient) else return false
-  mailboxes.any(mailbox => Text(mailbox).equals_no_case_ascii(Text(address)))
+  mailboxes.any(mailbox => mailbox_name(mailbox) == mailbox_name(address))
 }
+
+// Names each mailbox once, however many ways these accepted recipients spell it.
+pub fn mailboxes_reached(recipients: [Text]) -> List<Text> {
+  Set.of(recipients.map(recipient => {
+    mailbox_name(Address.parse(recipient) else panic("an accepted recipient is an address"))
+  })).keys()
+}
+
+// These are the magazine's own mailboxes, so unlike a subscriber's address they ignore case.
+fn mailbox_name(address: Address) -> Text { Text(address).lower_ascii() }

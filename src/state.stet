@@ -5,7 +5,7 @@ import server/store
 import ./address { Address }
 import ./bounce { Reading }
 import ./delivery_status { Entry }
-import ./session { Envelope }
+import ./session { mailboxes_reached, Envelope }
 import ./unreadable { Unreadable }
 
 pub data Subscriber {}
@@ -260,7 +260,7 @@ pub fn State.receive(edit self, new_id: Str, now: Moment, arrival: Arrival) -> T
 fn State.count_repeat(edit self, id: Str, envelope: Envelope) {
   var report = @reports.get(id) else panic("a report is never removed")
   report.deliveries += 1
-  report.mailboxes = Set.of(report.mailboxes + envelope.recipients).keys()
+  report.mailboxes = mailboxes_reached(report.mailboxes + envelope.recipients)
   @reports.put(id, report)
 }
 
@@ -274,7 +274,7 @@ fn State.add_report(edit self, id: Str, now: Moment, arrival: Arrival) {
   @reports.insert(id, Report {
     received: now,
     sender: arrival.envelope.sender,
-    mailboxes: Set.of(arrival.envelope.recipients).keys(),
+    mailboxes: mailboxes_reached(arrival.envelope.recipients),
     deliveries: 1,
     problem,
     suspended,
