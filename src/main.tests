@@ -335,6 +335,14 @@ test "a new list replaces the old one, and survives a power failure" {
   })
 }
 
+test "an address keeps the quotes that its dots need" {
+  with_server(() => {
+    list = "\"taro..y\"@example.jp\n"
+    _ = put_list(list)
+    expect mailing_list() == list
+  })
+}
+
 test "a list with a bad line changes nothing" {
   with_server(() => {
     reply = put_list("ann@example.com\nbo\n")
