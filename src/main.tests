@@ -352,6 +352,46 @@ test "a list with a bad line changes nothing" {
   })
 }
 
+// ## Unusual addresses
+
+fn all_texts(size: Int, pieces: [Str]) -> List<Text> {
+  if size == 0 { return [""] }
+  all_texts(size - 1, pieces).flat_map(text => pieces.map(last => text + last))
+}
+
+// These have dots, slashes and spaces in every position, and one is as long as an address may be.
+fn unusual_local_parts() -> List<Text> {
+  [1, 2, 3].flat_map(size => all_texts(size, ["a", ".", "/", " ", "+"]))
+    + [Text("a/./b"), "a/../b", "%2F?#&=", ".".pad_end(254 - `""@example.jp`.size, 'a')]
+}
+
+// Reads a local part as RFC 5321, 4.1.2 does. It's none unless it's quoted or is words and dots.
+fn strict_local_part(address: Str) -> Text? {
+  local = try address.strip_suffix("@example.jp")
+  if local.strip_prefix("\"") is some(rest) { return Text(try rest.strip_suffix("\"")) }
+  if local.contains(" ") or ".{local}.".contains("..") { none } else { Text(local) }
+}
+
+// Supplies those subscribers, and returns the mailing list's lines.
+fn supply_unusual_addresses() -> List<Text> {
+  list = unusual_local_parts().map(local => "\"{local}\"@example.jp\n").join("")
+  expect put_list(list).status() == 200
+  mailing_list().lines().map(line => Text(line))
+}
+
+test "the mailing list has each subscriber as a valid address, which their bounce then matches" {
+  with_server(() => {
+    mailed = supply_unusual_addresses()
+    expect mailed.filter_map(line => strict_local_part(line)).sorted()
+      == unusual_local_parts().sorted()
+
+    _ = deliver(report(mailed.map(address => entry(address, "failed", "5.1.1"))))
+    expect mailing_list() == ""
+    page = pat().get("/suspensions")
+    for i in 0..100 { expect page.text_at("suspensions.{i}.address") == mailed[i] }
+  })
+}
+
 // ## Outsiders
 
 test "every route needs a staff token" {
