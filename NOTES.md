@@ -22,6 +22,7 @@
 - A suspension keeps its first reason, and lasts until staff lift it, even if the address leaves the list and returns.
 - A suspension shows the first 1,000 bytes of the diagnostic. The saved message has all of it.
 - Reports are kept forever, with the mail that they enclose.
+- Staff get each address with its domain in lower case, and with quotes just where RFC 5321 needs them. So `a..b@example.com` and `"a..b"@example.com` are one subscriber, who is written the second way.
 - A list may have 32 MiB, and is refused whole if a line is neither blank nor an address. Bounces wait while it's replaced, which takes several seconds for a million new addresses.
 - Bounce mailboxes ignore case, and a report lists each once, in lower case. Any sender is accepted, and not just the empty one.
 - A message may have 1,000 recipients, and one that's given twice is answered twice.

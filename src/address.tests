@@ -31,6 +31,11 @@ test "an address may have 254 bytes" {
   expect spelling("a".repeat(243) + "@example.com") is none
 }
 
+test "even the longest address reads back once it's written with quotes" {
+  address = Address.parse(".".repeat(242) + "@example.com") else panic("it has 254 bytes")
+  expect Address.parse(address.written()) == address
+}
+
 test "a standard spelling reads back as itself" (local: Text) {
   if spelling(each("{local}@Example.com", "\"{local}\"@example.com")) is some(standard) {
     expect spelling(standard) == standard

@@ -45,7 +45,7 @@ fn replace_subscribers(caller: SignedIn<Text>, request: Request, body: http.Body
 
 fn mailing_list(_: SignedIn<Text>, request: Request) -> Response {
   database.read(request, state => {
-    http.text(200, state.mailing_list().map(address => "{address}\n").join(""))
+    http.text(200, state.mailing_list().map(address => "{address.written()}\n").join(""))
   })
 }
 
@@ -56,12 +56,12 @@ data SuspensionPage is Json { suspensions: List<SuspensionView>, next: Text? }
 
 fn suspension_view(address: Address, suspension: Suspension) -> SuspensionView {
   // Staff see the reason that was saved, and the report that it came from.
-  claim result.address == Text(address) and result.report == suspension.report_id
+  claim result.address == address.written() and result.report == suspension.report_id
   claim result.status == suspension.entry.status
   claim result.diagnostic == suspension.entry.diagnostic
 
   SuspensionView {
-    address: Text(address),
+    address: address.written(),
     since: suspension.since,
     status: suspension.entry.status,
     diagnostic: suspension.entry.diagnostic,
