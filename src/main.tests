@@ -392,6 +392,18 @@ test "the mailing list has each subscriber as a valid address, which their bounc
   })
 }
 
+fn lift(address: Str) -> Reply { pat().delete("/suspensions/{address.percent_encode()}") }
+
+test "staff can lift the suspension of an address that looks like a path" {
+  with_server(() => {
+    address = "a/./b@example.jp"
+    _ = put_list(address)
+    _ = deliver(report([entry(address, "failed", "5.1.1")]))
+    expect lift(address).status() == 204
+    expect mailing_list() == "{address}\n"
+  })
+}
+
 // ## Outsiders
 
 test "every route needs a staff token" {
