@@ -404,6 +404,17 @@ test "staff can lift the suspension of an address that looks like a path" {
   })
 }
 
+test "whoever can be suspended can be put back on the mailing list" {
+  with_server(() => {
+    mailed = supply_unusual_addresses()
+    _ = deliver(report(mailed.map(address => entry(address, "failed", "5.1.1"))))
+    for i, address in mailed {
+      expect lift(address).status() == 204
+      expect mailing_list() == mailed[..i + 1].map(line => "{line}\n").join("")
+    }
+  })
+}
+
 // ## Outsiders
 
 test "every route needs a staff token" {
