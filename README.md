@@ -22,7 +22,8 @@ Supply the list, deliver a bounce as the mail system would, and see the result:
 | `PUT /subscribers` | Replaces the list with the body, which has one address on each line |
 | `GET /mailing-list` | Lists the subscribers who aren't suspended. **Send reminders to this list**, since that's how a suspension takes effect |
 | `GET /suspensions` | Lists who is suspended and since when, with the status, the diagnostic and the report's id |
-| `DELETE /suspensions/ADDRESS` | Lifts a suspension |
+| `DELETE /suspensions/ADDRESS` | Lifts a suspension. Percent-encode the address |
+| `DELETE /suspensions?address=ADDRESS` | Does the same, and also takes an address that a path can't hold, such as `a/./b@example.com` |
 | `GET /reports` | Lists what has arrived, newest first, with the reason for any that's unreadable |
 | `GET /reports/ID` | Downloads a report's whole message |
 

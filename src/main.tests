@@ -392,13 +392,16 @@ test "the mailing list has each subscriber as a valid address, which their bounc
   })
 }
 
-fn lift(address: Str) -> Reply { pat().delete("/suspensions/{address.percent_encode()}") }
+fn lift(address: Str) -> Reply {
+  pat().delete("/suspensions?address={address.percent_encode()}")
+}
 
 test "staff can lift the suspension of an address that looks like a path" {
   with_server(() => {
     address = "a/./b@example.jp"
     _ = put_list(address)
     _ = deliver(report([entry(address, "failed", "5.1.1")]))
+    expect pat().delete("/suspensions").status() == 400
     expect lift(address).status() == 204
     expect mailing_list() == "{address}\n"
   })
@@ -422,6 +425,7 @@ test "every route needs a staff token" {
     for stranger in [anonymous(), anonymous().with_header("authorization", "Bearer guess")] {
       expect stranger.put("/subscribers", "", :text).status() == 401
       expect stranger.delete("/suspensions/{ann}").status() == 401
+      expect stranger.delete("/suspensions?address={ann}").status() == 401
       for path in ["/mailing-list", "/suspensions", "/reports", "/reports/1"] {
         expect stranger.get(path).status() == 401
       }

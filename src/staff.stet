@@ -18,7 +18,8 @@ pub fn add_routes(edit router: http.Router<Text>) {
   })
 
   router.read("GET /suspensions", list_suspensions)
-  router.write("DELETE /suspensions/:address*", lift_suspension)
+  router.write("DELETE /suspensions/:address*", lift_by_path)
+  router.write("DELETE /suspensions", lift_by_query)
   router.read("GET /reports", list_reports)
   router.read("GET /reports/:id", download_report)
 }
@@ -77,12 +78,19 @@ fn list_suspensions(_: SignedIn<Text>, request: Request, paging: Paging) -> Susp
   })
 }
 
-fn lift_suspension(
-  caller: SignedIn<Text>,
-  request: Request,
-  address: http.WithSlashes,
-) -> Response {
-  subscriber = error.found(Address.parse(address.text))
+fn lift_by_path(caller: SignedIn<Text>, request: Request, address: http.WithSlashes) -> Response {
+  lift_suspension(caller, request, address.text)
+}
+
+// The router refuses a path that has . or .. as a segment, as the address a/./b@example.com would.
+data Whom is http.Query { address: Text }
+
+fn lift_by_query(caller: SignedIn<Text>, request: Request, whom: Whom) -> Response {
+  lift_suspension(caller, request, whom.address)
+}
+
+fn lift_suspension(caller: SignedIn<Text>, request: Request, address: Str) -> Response {
+  subscriber = error.found(Address.parse(address))
   database.write(request, caller, (state, _) => {
     if state.lift_suspension(subscriber) { http.empty(204) } else { fail error.new(404) }
   })
