@@ -21,6 +21,11 @@ test "MAIL takes BODY and SIZE, and RCPT takes no parameters" {
   expect parse("RCPT TO:<x@mag.example> NOTIFY=NEVER") fails :unknown_parameter
 }
 
+test "a parameter's brackets aren't the path's" {
+  expect parse("MAIL FROM:<> AUTH=<>") fails :unknown_parameter
+  expect parse("RCPT TO:<x@mag.example> ORCPT=rfc822;<a@example.com>") fails :unknown_parameter
+}
+
 test "a command with the wrong arguments is refused" {
   line = each(
     "LHLO",
