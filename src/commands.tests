@@ -26,6 +26,26 @@ test "a parameter's brackets aren't the path's" {
   expect parse("RCPT TO:<x@mag.example> ORCPT=rfc822;<a@example.com>") fails :unknown_parameter
 }
 
+table Piece   | text: Str | quoted: Str {
+  letter      | "a"       | "a"
+  opening     | "<"       | "<"
+  closing     | ">"       | ">"
+  then_a_word | ">a"      | "> a"
+  quote       | "\""      | "\\\""
+  backslash   | "\\"      | "\\\\"
+}
+
+test "whatever a quoted name or a parameter holds, each is read as it was written" (
+  name: [Piece],
+  value: [Piece],
+) {
+  path = "\"{name.map(piece => piece.quoted).join("")}\"@example.com"
+  parameter = "X=a{value.map(piece => piece.text).join("")}"
+  expect parse("MAIL FROM:<{path}> SIZE=1") == :mail(path)
+  expect parse("RCPT TO:<{path}>") == :rcpt(path)
+  expect parse("{each("MAIL FROM", "RCPT TO")}:<{path}> {parameter}") fails :unknown_parameter
+}
+
 test "a command with the wrong arguments is refused" {
   line = each(
     "LHLO",
