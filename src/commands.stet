@@ -62,8 +62,19 @@ fn parse_rcpt(arguments: Str) -> Command fails Reply {
 fn split_path(arguments: Str, keyword: Str) -> (Str, Str)? {
   (given_keyword, rest) = arguments.cut(':')
   if not given_keyword.equals_no_case_ascii(keyword) { return none }
-  (path, after_path) = (try (try rest).trim_start().strip_prefix("<")).cut_last('>')
-  parameters = try after_path
+  (path, parameters) = try cut_path(try (try rest).trim_start().strip_prefix("<"))
   if not (parameters.is_empty() or parameters.starts_with(" ")) { return none }
   (if path.starts_with("@") { try path.cut(':').1 } else { path }, parameters)
+}
+
+// Cuts at the first `>` that isn't inside quotes.
+fn cut_path(text: Str) -> (Str, Str)? {
+  var is_quoted = false, is_escaped = false
+  for i, byte in text.bytes {
+    if byte == '>' and not is_quoted { return (text[..i], text[i + 1..]) }
+    if byte == '"' and not is_escaped { is_quoted = not is_quoted }
+    is_escaped = is_quoted and byte == '\\' and not is_escaped
+  }
+
+  none
 }

@@ -53,6 +53,7 @@ test "a command with the wrong arguments is refused" {
     "MAIL TO:<>",
     "MAIL FROM:a@example.com",
     "MAIL FROM:<",
+    `MAIL FROM:<"a@example.com>`,
     "MAIL FROM:<>SIZE=1",
     "MAIL FROM:<> SIZE=-1",
     "MAIL FROM:<> BODY=BINARYMIME",
