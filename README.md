@@ -42,15 +42,15 @@ The proofs take the store library's word for how it keeps rows, and that a chang
 **Who is suspended**
 - A new message suspends exactly the listed subscribers whose own entry is `failed` with a status that begins with 5. If it's unreadable, or only reports good news or temporary trouble for someone, nothing changes for them. The entries are whatever the reader finds in the message's bytes. **That it finds the right ones, and standardizes addresses rightly, is only tested.**
 - A message that's sent again gets the same id and suspends nobody, unless a different message with the same SHA-256 came before it. No message changes the list or lifts a suspension.
-- The mailing list is exactly the subscribers who aren't suspended. Replacing the list changes nothing else. Lifting a suspension leaves the other suspensions, the list and the reports as they were. Reading the list that staff supply is only tested.
+- The mailing list is exactly the subscribers who aren't suspended. Replacing the list changes nothing else. Lifting a suspension leaves the other suspensions, the list and the reports as they were. The routes that call these are only tested, and so are reading the list that staff supply and writing out its addresses.
 
 **Why they're suspended**
 - No change to the store can suspend someone without their own permanent failure and a saved report, replace a suspension's first reason, remove a report, or alter its message. Those rules are also checked before every save.
 - Starting from an empty store, each suspension's status and diagnostic are those of that subscriber's own entry, as read from the saved bytes of the report that it names. Nothing checks that again for a suspension that an earlier version saved. Staff's view of a suspension has that status, diagnostic and report. Its JSON, the paging and the download are only tested.
 
 **The replies**
-- Within a transaction, a recipient is accepted exactly when it's a bounce mailbox and fewer than 1,000 came before it. Any other gets a code of 400 or more. Matching an address to a mailbox is only tested.
-- A message's recipients are exactly those that were accepted in its transaction. Unless the connection ends first, it's given the 354, then one final reply for each of them, in order, and nothing else in between. That every accepted DATA gets this far, and each reply's wording after its first digit, are only tested.
+- After LHLO, any sender can open a transaction. Within one, a recipient is accepted exactly when it's a bounce mailbox and fewer than 1,000 came before it. Any other gets a code of 400 or more. Unless the connection ends first, it's given that answer once, and nothing else, before the next command is read. Reading a command, and matching an address to a mailbox, are only tested.
+- A message's recipients are exactly those that were accepted in its transaction. Unless the connection ends first, it's given the 354, then one final reply for each of them, in order, and nothing else in between. That every accepted DATA gets this far is only tested. So is each reply's text after its first digit, including that it's a single line.
 - A final reply is a success exactly when the store has confirmed the change. Its id then names a saved report with just the bytes that were read, whether the message is new or sent again. If the store doesn't confirm, the refusal is a temporary one. **Where a message ends, its size limit and the removal of doubled dots are only tested.**
 
 ## What's checked as it runs

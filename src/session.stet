@@ -51,6 +51,11 @@ pub fn Session.handle(edit self, command: Command, mailboxes: [Address]) -> Step
         and is_bounce_mailbox(recipient, mailboxes))
   }
 
+  // After LHLO, any sender can open a transaction.
+  claim if command is :mail(_) and old @phase is :between_messages {
+    result is :reply(:sender_ok) and @phase is :in_transaction(_)
+  }
+
   // A message is taken exactly when someone is there to be answered for it.
   claim (result is :receive_message(_)) == (command is :data and not earlier.is_empty())
 

@@ -28,6 +28,15 @@ pub fn handle_connection(edit connection: Connection, mailboxes: [Address]) {
 
   claim never uses delivery.deliver except [take_message]
 
+  // A command's reply is sent once, and nothing else is, before the next command is read.
+  claim before Connection.send(_, bytes) {
+    if last next_step returned :reply(reply) {
+      bytes == reply.line().bytes and not are_commands_answered()
+    }
+  }
+
+  claim before next_step(_, _, _) { are_commands_answered() }
+
   connection.send("220 {server_name} LMTP ready\r\n")
   var session = Session()
   loop {
@@ -41,7 +50,15 @@ pub fn handle_connection(edit connection: Connection, mailboxes: [Address]) {
   }
 }
 
+spec fn are_commands_answered() -> Bool {
+  after next_step(_, _, _) returned :reply(_) { Connection.send called }
+}
+
 fn next_step(edit connection: Connection, edit session: Session, mailboxes: [Address]) -> Step {
+  // The session's answer is passed on as it is, and no recipient is accepted without it.
+  claim every Session.handle(_, _, _) returned step { succeeds and step == result }
+  claim if succeeds and result is :reply(:recipient_ok) { Session.handle called }
+
   line = read_or_skip_line(edit connection, max_command_size) else return :reply(:line_too_long)
   command = commands.parse(line) catch refusal { return :reply(refusal) }
   session.handle(command, mailboxes)
