@@ -578,7 +578,14 @@ test "whatever fails, a confirmed report is kept, and it's saved with its suspen
   with_server(() => {
     _ = put_list(ann_and_bo)
     begin_message("mx", [one, two])
-    replies = simulate(() => codes(send("mx", "{ann_failed}.\r\n")))
+    var lines = simulate(() => send("mx", "{ann_failed}.\r\n"))
+
+    // One of the faults is SIGTERM, and its notice comes after the final replies.
+    if lines.size == 3 and lines[2] == "421 4.3.2 Shutting down, try again later" {
+      _ = lines.pop()
+    }
+
+    replies = codes(lines)
     expect replies is "250 250" | "451 451" | ""
 
     power_loss()
