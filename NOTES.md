@@ -1,10 +1,13 @@
 # Notes
 
 ## Open questions about the spec
-1. **Whose entry is it when mail was forwarded?** An entry belongs to its `Final-Recipient`, the mailbox that its `Action` and `Status` describe. `Original-Recipient` never suspends anyone, since that address may also forward to mailboxes that work. So a subscriber whose only forward is dead keeps getting reminders.
+1. **Whose entry is it when mail was forwarded?** An entry belongs to its `Final-Recipient`, the mailbox that its `Action` and `Status` describe. `Original-Recipient` never suspends anyone, since that address may also forward to mailboxes that work. So a subscriber whose only forward is dead keeps getting reminders. And if Bo's reminder is forwarded to Ann's mailbox and refused there, Ann is suspended, though her own may arrive. The alternative is to skip an entry whose two addresses differ.
 2. **Is `Ann@example.com` the subscriber `ann@example.com`?** No. Only the domain ignores case, since the two may be different people's mailboxes. So the list has to spell each address as the reminders do.
 3. **Should a report be believed?** Anyone can mail a made-up report to a bounce mailbox, and the spec gives no way to tell. Every readable report is believed, and staff can lift a suspension.
 4. **Does every 5.x.x count?** Yes, as the spec says, including a full mailbox (5.2.2) and a refusal as spam (5.7.1), though the address may work again later.
+5. **Should a report that's slightly off be read?** It isn't, so a dead address keeps getting reminders. That covers a header with no `report-type`, which some real mail systems send, a doubled closing boundary, and the other cases under Other rules. Reading them would catch more dead addresses, at some risk of suspending the wrong person. `GET /reports` shows which were unreadable.
+6. **How long must reports be kept?** Forever, with the mail that they enclose, and there's no quota. So anyone who can mail a bounce mailbox can fill the disk, and then no bounce can be saved. The alternative is to remove old reports that no suspension names.
+7. **Should saved reports be read again?** They aren't. A bounce that came while the list was missing or wrong suspends nobody later, and a suspension that an earlier version made wrongly stays until staff lift it. Reading them again could undo what staff have lifted.
 
 ## Rules that must always hold
 1. My mail is only suspended if I'm on the list, and my own entry in a report says `failed` with a status that begins with 5.
@@ -16,14 +19,14 @@
 ## Other rules
 - One malformed entry makes its whole report unreadable, since a misplaced blank line could give one person another's status. So does an entry with two `Original-Recipient` fields, a missing `Reporting-MTA` or closing MIME boundary, a second status part, or having over 10,000 entries.
 - A report is also unreadable if an enclosed report could pass for it: if another report begins before its status part and has no status by then, if its header has two `Content-Type` fields, or if its boundary comes again after the closing one. A report is unreadable too if its status is encoded, as in Base64, and decodes to text with no final line ending, since its last address may be cut short.
+- In a status, a line of only spaces counts as blank, so one inside an entry makes the report unreadable.
 - One permanent failure suspends a subscriber, whatever their other entries in that report say.
 - A report is checked against the list as it is when the report first arrives, and never again. So supply the list before the first bounce.
 - A message with the same bytes as a saved one is counted under that report's id, and suspends nobody, so a retry can't undo a lifted suspension.
 - A suspension keeps its first reason, and lasts until staff lift it, even if the address leaves the list and returns.
 - A suspension shows the first 1,000 bytes of the diagnostic. The saved message has all of it.
-- Reports are kept forever, with the mail that they enclose.
 - Staff get each address with its domain in lower case, and with quotes just where RFC 5321 needs them. So `a..b@example.com` and `"a..b"@example.com` are one subscriber, who is written the second way.
-- A list may have 32 MiB, and is refused whole if a line is neither blank nor an address. Bounces wait while it's replaced, which takes several seconds for a million new addresses.
+- A list may have 32 MiB, and is refused whole if a line is neither blank nor an address. An empty one removes every subscriber. Bounces wait while it's replaced, which takes several seconds for a million new addresses, and about a minute for the most that fit.
 - Bounce mailboxes ignore case, and a report lists each once, in lower case. Any sender is accepted, and not just the empty one.
 - A message may have 1,000 recipients, and one that's given twice is answered twice.
 - Only CRLF ends an LMTP line. A command may have 1,000 bytes, and a bad one doesn't close the connection.

@@ -9,6 +9,8 @@ An LMTP server (RFC 2033) for a magazine's bounced renewal reminders. It saves e
 
 Repeat `--mailbox` for each bounce mailbox. `STAFF_TOKENS` has `name:token` pairs, with commas between them. LMTP has no sign-in and neither port has TLS, so keep both on a network that you trust. SIGTERM stops the server.
 
+Give it at least 512 MiB of memory, or 2 GiB for the largest lists. The worst 10 MiB message takes about 150 MB to read, and a connection that runs out of memory is dropped with no final reply.
+
 Supply the list, deliver a bounce as the mail system would, and see the result:
 
     staff() { curl -s -H "Authorization: Bearer $TOKEN" "127.0.0.1:8080$@"; }
@@ -34,7 +36,7 @@ After a message, each accepted recipient gets 250 if it's on disk, 451 if it may
 ## What's left out of the standards
 - **LMTP** has LHLO, MAIL, RCPT, DATA, RSET, NOOP, VRFY (always 252) and QUIT, with PIPELINING, ENHANCEDSTATUSCODES, 8BITMIME and SIZE. It leaves out CHUNKING, STARTTLS, AUTH, SMTPUTF8, the DSN parameters, EXPN and HELP. It adds no trace headers, and has no postmaster unless a `--mailbox` names one.
 - **Reports** are read from a `multipart/report` message's own `message/delivery-status` part, and only by `Final-Recipient`, `Action`, `Status` and `Diagnostic-Code`. Bounces in free text, forwarded reports, a status in uuencode and `message/global-delivery-status` are saved as unreadable.
-- **Addresses** are ASCII, of the type `rfc822`. An entry for any other, or for one with a domain in square brackets or a backslash, matches nobody.
+- **Addresses** are ASCII, of the type `rfc822`. An entry for any other, or for one that has a domain in square brackets, a backslash, a source route, or a comment in its middle, matches nobody.
 
 ## What's proved
 The proofs take the store library's word for how it keeps rows, and that a change which it confirms is on disk.
@@ -57,8 +59,10 @@ The proofs take the store library's word for how it keeps rows, and that a chang
 A change to the list, or one that lifts a suspension, isn't saved unless a signed-in member of staff made it.
 
 ## What's only tested
-- **Reading a report.** Drawn reports vary field order, case, folding, comments and Base64, among enclosed and quoted reports. Each entry has to be read as it was written. With a line lost, moved or copied, nobody may get another's action or status. Damage that leaves a well-formed report can't be noticed, such as a moved diagnostic, a moved line of Base64, or four lost lines that join halves of two entries.
+- **Reading a report.** Drawn reports vary field order, case, folding, comments and Base64, among enclosed and quoted reports. Each entry has to be read as it was written. With a line lost, moved or copied, nobody may get another's action or status. Damage that leaves a well-formed report can't be noticed, such as a moved diagnostic, a moved line of Base64, or four lost lines that join halves of two entries and leave no field twice. An enclosed report mustn't be read, even if it shares the outer boundary and either is cut short.
+- **Addresses that staff are given** are valid by RFC 5321, a bounce for one suspends that subscriber, and that can be lifted.
 - **LMTP's syntax.** Drawn sessions are pipelined and split across reads, and their replies and saved bytes are compared with a plain model's.
 - **The staff's routes** are compared with a plain model over drawn lists, bounces, repeats, lifts and power failures. Without a token, neither they nor the LMTP replies tell who is listed or suspended.
 - **A confirmed report survives** crashes, power failures and disk faults, and clients may deliver at the same time.
+- Reading a report takes at most about 20 times its size in memory, whatever fills its status.
 - test/run.py runs the built server on the largest messages and lists.
