@@ -51,7 +51,7 @@ The proofs take the store library's word for how it keeps rows, and that a chang
 - Starting from an empty store, each suspension's status and diagnostic are those of that subscriber's own entry, as read from the saved bytes of the report that it names. Nothing checks that again for a suspension that an earlier version saved. Staff's view of a suspension has that status, diagnostic and report. Its JSON, the paging and the download are only tested.
 
 **The replies**
-- After LHLO, any sender can open a transaction. Within one, a recipient is accepted exactly when it's a bounce mailbox and fewer than 1,000 came before it. Any other gets a code of 400 or more. Unless the connection ends first, it's given that answer once, and nothing else, before the next command is read. Reading a command, and matching an address to a mailbox, are only tested.
+- After LHLO, any sender can open a transaction, unless one is open. Within one, a recipient is accepted exactly when it's a bounce mailbox and fewer than 1,000 came before it. Any other gets a code of 400 or more. Unless the connection ends first, it's given that answer once, and nothing else, before the next command is read. Reading a command, and matching an address to a mailbox, are only tested.
 - A message's recipients are exactly those that were accepted in its transaction. Unless the connection ends first, it's given the 354, then one final reply for each of them, in order, and nothing else in between. That every accepted DATA gets this far is only tested. So is each reply's text after its first digit, including that it's a single line.
 - A final reply is a success exactly when the store has confirmed the change. Its id then names a saved report with just the bytes that were read, whether the message is new or sent again. If the store doesn't confirm, the refusal is a temporary one. **Where a message ends, its size limit and the removal of doubled dots are only tested.**
 

@@ -51,7 +51,8 @@ pub fn Session.handle(edit self, command: Command, mailboxes: [Address]) -> Step
         and is_bounce_mailbox(recipient, mailboxes))
   }
 
-  // After LHLO, any sender can open a transaction.
+  // After LHLO, any sender can open a transaction, unless one is open.
+  claim (@phase is :before_lhlo) == (old @phase is :before_lhlo and command is not :lhlo)
   claim if command is :mail(_) and old @phase is :between_messages {
     result is :reply(:sender_ok) and @phase is :in_transaction(_)
   }
