@@ -323,6 +323,68 @@ test "suspensions are listed a page at a time" {
   })
 }
 
+// ## Forwarded reminders
+
+const alumnus = "bo@alumni.example"
+const cy = "cy@example.com"
+const all_three = "{ann}\n{alumnus}\n{cy}\n"
+
+fn ann_entry(original: Str, action: Str, status: Str) -> Text {
+  "Original-Recipient: {original}\r\n" + entry(ann, action, status)
+}
+
+const forward_refused = ann_entry("rfc822; {alumnus}", "failed", "5.7.1")
+
+// Delivers a message while all three are listed, and checks what staff are told of it.
+fn expect_report(message: Str, is_readable: Bool, suspended: Int) {
+  _ = put_list(all_three)
+  _ = deliver(message)
+  page = pat().get("/reports")
+  expect page.json_at("reports.0").contains(`"unreadable"`) != is_readable
+  expect page.int_at("reports.0.suspended") == suspended
+}
+
+test "a reminder that's forwarded to another subscriber, and refused there, suspends neither" {
+  with_server(() => {
+    message = report([forward_refused, ann_entry("rfc822; {ann}", "delivered", "2.0.0")])
+    expect_report(message, is_readable: true, suspended: 0)
+    expect mailing_list() == all_three
+  })
+}
+
+test "the report's other entries count as usual, and the forwarded one is nobody's reason" {
+  with_server(() => {
+    message = report([
+      forward_refused,
+      ann_entry("rfc822; {ann}", "failed", "5.1.1"),
+      entry(cy, "failed", "5.2.1"),
+    ])
+    expect_report(message, is_readable: true, suspended: 2)
+    page = pat().get("/suspensions")
+    expect page.text_at("suspensions.0.address") == ann
+    expect page.text_at("suspensions.0.status") == "5.1.1"
+    expect page.text_at("suspensions.1.address") == cy
+    expect page.text_at("suspensions.1.status") == "5.2.1"
+    expect mailing_list() == "{alumnus}\n"
+  })
+}
+
+test "an original recipient that's another address suspends nobody, though it isn't listed" {
+  with_server(() => {
+    original = each("rfc822; Ann@example.com", "RFC822;<gone@else.EXAMPLE> (old)")
+    expect_report(report([ann_entry(original, "failed", "5.1.1")]), is_readable: true, suspended: 0)
+    expect mailing_list() == all_three
+  })
+}
+
+test "one that's the same address, or can't be read, doesn't stop a suspension" {
+  with_server(() => {
+    original = each(`RFC822;<"ann"@EXAMPLE.com> (Ann)`, "x400; /G=Ann/", "ann")
+    expect_report(report([ann_entry(original, "failed", "5.1.1")]), is_readable: true, suspended: 1)
+    expect mailing_list() == "{alumnus}\n{cy}\n"
+  })
+}
+
 // ## The subscriber list
 
 test "a new list replaces the old one, and survives a power failure" {
