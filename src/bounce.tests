@@ -156,8 +156,15 @@ test "whatever the layout, each entry is read as it was written" (fates: Fates, 
     entries = read_entries(writer.report(fates).replace("\r\n", line_ending))
     expect entries.size == fates.size
     for position, fate in fates {
-      expect fate.matches(position, entries[position])
-      expect entries[position].diagnostic == diagnostic(position)
+      found = entries[position]
+      if fate.is_for_someone_else() {
+        expect found.recipient is none
+        expect found.action == fate.action and found.status == fate.status(position)
+      } else {
+        expect fate.matches(position, found)
+      }
+
+      expect found.diagnostic == diagnostic(position)
     }
   }
 }
@@ -183,9 +190,10 @@ fn damaged(take lines: List<Text>, damage: Damage, from: Int, to: Int) -> List<T
 }
 
 // Base64 is left out. Its lines break inside words, so moving one can make a well-formed report
-// about some other address, which no reader could tell from a true one.
+// about some other address, which no reader could tell from a true one. So can moving the first
+// line of a Final-Recipient into the middle of a folded Original-Recipient.
 test "a line that's lost, moved or copied gives nobody another's fate" (fates: Fates, seed: Int) {
-  var writer = Writer(seed, may_encode: false), rng = random.new(seed)
+  var writer = Writer(seed, may_encode: false, may_fold_original: false), rng = random.new(seed)
   lines = lines_of(writer.report(fates))
   for damage in Damage.all {
     for _ in 0..3 {

@@ -76,18 +76,41 @@ fn begin_field(edit group: Group, line: Str) -> Position fails Unreadable {
 }
 
 fn read_entry(group: Group) -> Entry fails Unreadable {
-  recipient = bare_value(group, :final_recipient) else fail Unreadable.bad_recipient
-  (address_type, some(address)) = recipient.cut(';') else fail Unreadable.bad_recipient
+  // The fate of mail that was addressed to one person is never given to another.
+  claim if succeeds and result.recipient is some(person) {
+    address_in(group, :original_recipient) is none
+      or address_in(group, :original_recipient) == person
+  }
+
+  // An entry is its final recipient's or nobody's, and is theirs unless it names someone else.
+  claim if succeeds {
+    result.recipient == address_in(group, :final_recipient)
+      or (result.recipient is none
+        and address_in(group, :original_recipient) is some(original)
+        and address_in(group, :final_recipient) != original)
+  }
+
+  if not (bare_value(group, :final_recipient) is some(recipient) and recipient.has(';')) {
+    fail Unreadable.bad_recipient
+  }
+
   action = bare_value(group, :action) else fail Unreadable.bad_action
   status = bare_value(group, :status) else fail Unreadable.bad_status
   if not is_status_code(status) { fail Unreadable.bad_status }
   Entry {
-    recipient: internet_address(address_type.trim(), address.trim()),
+    recipient: address_in(group, :final_recipient),
     action: Action.from_name(action.lower_ascii()) else fail Unreadable.bad_action,
     status,
     diagnostic: group.get(:diagnostic_code)
       .map(text => Text(text.trim().first_bytes(max_diagnostic_size))),
   }
+}
+
+// It's none if the field is missing or malformed, or doesn't hold one Internet address.
+fn address_in(group: Group, field: Field) -> Address? {
+  value = try bare_value(group, field)
+  (address_type, address) = value.cut(';')
+  internet_address(address_type.trim(), (try address).trim())
 }
 
 // Angle brackets aren't in the standard, but many mail systems write them.

@@ -17,9 +17,20 @@ pub table Class | digit: Int {
   permanent     | 5
 }
 
-// What became of the mail to one person.
-pub data Fate { person: Person, action: Action, class: Class }
+// What an entry says about whom the mail was first addressed to.
+pub type Origin = unstated | illegible | same_person | sent_to(Person) | namesake
+
+// What became of the mail that reached one person's mailbox.
+pub data Fate { person: Person, action: Action, class: Class, origin: Origin = :unstated }
 pub type Fates = List<Fate> where 1 <= it.size <= 4
+
+pub fn Fate.is_for_someone_else(self) -> Bool {
+  match @origin {
+    :unstated | :illegible | :same_person => false
+    :sent_to(addressee) => addressee != @person
+    :namesake => true
+  }
+}
 
 // Each entry's status and diagnostic have its position, so that none can pass for its neighbor's.
 pub fn Fate.status(self, position: Int) -> Text { "{@class.digit}.1.{position}" }
@@ -49,7 +60,7 @@ const comments: List<Text> = [
 ]
 
 const other_fields: List<Text> = [
-  "Original-Recipient: rfc822; ann@example.com",
+  "X-Original-Recipient: rfc822; ann@example.com",
   "X-Final-Recipient: rfc822; bo@example.com",
   "X-Action: failed",
   "Status-Was: 5.9.9",
@@ -57,10 +68,19 @@ const other_fields: List<Text> = [
   "X-Log:\r\n Final-Recipient: rfc822; bo@example.com\r\n\tAction: failed\r\n Status: 5.9.9",
 ]
 
-pub type Writer { rng: random.Rng, may_encode: Bool }
+const illegible_recipients: List<Text> = [
+  "",
+  "bo@example.com",
+  "x400; bo@example.com",
+  "rfc822; bo",
+  "rfc822; <bo@example.com",
+  "rfc822; bo@example.com (",
+]
 
-pub fn Writer.new(seed: Int, may_encode: Bool = true) -> Writer {
-  Writer { rng: random.new(seed), may_encode }
+pub type Writer { rng: random.Rng, may_encode: Bool, may_fold_original: Bool }
+
+pub fn Writer.new(seed: Int, may_encode: Bool = true, may_fold_original: Bool = true) -> Writer {
+  Writer { rng: random.new(seed), may_encode, may_fold_original }
 }
 
 pub fn Writer.report(edit self, fates: [Fate]) -> Text {
@@ -95,16 +115,17 @@ fn Writer.status_part(edit self, fates: [Fate]) -> Text {
 }
 
 fn Writer.entry(edit self, fate: Fate, position: Int) -> Text {
-  address =
-    @one_of([fate.person.address, "<{fate.person.address}>", "\"{fate.person.name}\"@Example.COM"])
-  address_type = @in_any_case("rfc822")
   action = @in_any_case(fate.action.name)
   var fields: List<Text> = [
-    @field("Final-Recipient", [address_type, ";", address]),
+    @recipient("Final-Recipient", fate.person.name),
     @field("Action", [action]),
     @field("Status", [fate.status(position)]),
     "{@label("Diagnostic-Code")} {diagnostic(position).replace(" ", @one_of([" ", "\r\n "]))}",
   ]
+
+  if @original_recipient(fate) is some(field) {
+    fields.push(if @may_fold_original { field } else { field.replace("\r\n", "") })
+  }
 
   for other in other_fields {
     if @rng.below(4) == 0 { fields.push(other) }
@@ -112,6 +133,23 @@ fn Writer.entry(edit self, fate: Fate, position: Int) -> Text {
 
   @rng.shuffle(edit fields)
   fields.map(field => "{field}\r\n").join("")
+}
+
+fn Writer.original_recipient(edit self, fate: Fate) -> Text? {
+  name = "Original-Recipient"
+  match fate.origin {
+    :unstated => none
+    :illegible => @label(name) + @one_of(illegible_recipients)
+    :same_person => @recipient(name, fate.person.name)
+    :sent_to(addressee) => @recipient(name, addressee.name)
+    :namesake => @recipient(name, fate.person.name.upper_ascii())
+  }
+}
+
+fn Writer.recipient(edit self, name: Str, local: Str) -> Text {
+  address = @one_of(["{local}@example.com", "<{local}@example.com>", "\"{local}\"@Example.COM"])
+  address_type = @in_any_case("rfc822")
+  @field(name, [address_type, ";", address])
 }
 
 // Spaces, folds and comments may come before or after any of a field's words.

@@ -557,6 +557,7 @@ fn Model.bounce(edit self, message: Str, fates: [Fate]) {
 
   @saved.push(Delivered { id, message })
   for position, fate in fates {
+    if fate.is_for_someone_else() { continue }
     is_final = fate.action is :failed and fate.class is :permanent
     if is_final and @listed.has(fate.person) and not @reasons.has(fate.person) {
       @reasons[fate.person] = Reason {

@@ -36,6 +36,31 @@ test "from a message's bytes, just the subscribers with a permanent failure are 
   expect not state.suspensions.has(stranger)
 }
 
+// Each failure has the person it was addressed to, if that's given, and the one that it reached.
+test "a subscriber's reason is the first failure of mail that wasn't meant for someone else" (
+  failures: [(Person?, Person)],
+) {
+  var entries = List<Text>()
+  for i, (addressee, reached) in failures {
+    original = addressee.map(person => "Original-Recipient: rfc822; {person.name}@example.com\r\n")
+    fields = samples.entry("{reached.name}@example.com", "failed", "5.1.1")
+    entries.push("{original else ""}{fields}Diagnostic-Code: {i}\r\n")
+  }
+
+  var state = state_with_list()
+  _ = state.receive("r1", Moment.epoch(), Arrival(envelope, samples.report(entries)))
+  for (person, address) in [(Person.ann, ann), (Person.bo, bo)] {
+    own = failures.find_where(((addressee, reached)) => {
+      reached == person and (addressee is none or addressee == person)
+    })
+
+    expect state.suspensions.has(address) == (own is not none)
+    if state.suspensions.get(address) is some(suspension) {
+      expect suspension.entry.diagnostic == own.map(i => "{i}")
+    }
+  }
+}
+
 // Nobody knows two messages with the same SHA-256, so this files one under the other's digest.
 test "a message is saved even if a different one has its digest" {
   var state = state_with_list()
