@@ -1,13 +1,12 @@
 # Notes
 
 ## Open questions about the spec
-1. **Whose entry is it when mail was forwarded?** An entry belongs to its `Final-Recipient`, the mailbox that its `Action` and `Status` describe. `Original-Recipient` never suspends anyone, since that address may also forward to mailboxes that work. So a subscriber whose only forward is dead keeps getting reminders. And if Bo's reminder is forwarded to Ann's mailbox and refused there, Ann is suspended, though her own may arrive. The alternative is to skip an entry whose two addresses differ.
-2. **Is `Ann@example.com` the subscriber `ann@example.com`?** No. Only the domain ignores case, since the two may be different people's mailboxes. So the list has to spell each address as the reminders do.
-3. **Should a report be believed?** Anyone can mail a made-up report to a bounce mailbox, and the spec gives no way to tell. Every readable report is believed, and staff can lift a suspension.
-4. **Does every 5.x.x count?** Yes, as the spec says, including a full mailbox (5.2.2) and a refusal as spam (5.7.1), though the address may work again later.
-5. **Should a report that's slightly off be read?** It isn't, so a dead address keeps getting reminders. That covers a header with no `report-type`, which some real mail systems send, a doubled closing boundary, and the other cases under Other rules. Reading them would catch more dead addresses, at some risk of suspending the wrong person. `GET /reports` shows which were unreadable.
-6. **How long must reports be kept?** Forever, with the mail that they enclose, and there's no quota. So anyone who can mail a bounce mailbox can fill the disk, and then no bounce can be saved. The alternative is to remove old reports that no suspension names.
-7. **Should saved reports be read again?** They aren't. A bounce that came while the list was missing or wrong suspends nobody later, and a suspension that an earlier version made wrongly stays until staff lift it. Reading them again could undo what staff have lifted.
+1. **Is `Ann@example.com` the subscriber `ann@example.com`?** No. Only the domain ignores case, since the two may be different people's mailboxes. So the list has to spell each address as the reminders do.
+2. **Should a report be believed?** Anyone can mail a made-up report to a bounce mailbox, and the spec gives no way to tell. Every readable report is believed, and staff can lift a suspension.
+3. **Does every 5.x.x count?** Yes, as the spec says, including a full mailbox (5.2.2) and a refusal as spam (5.7.1), though the address may work again later.
+4. **Should a report that's slightly off be read?** It isn't, so a dead address keeps getting reminders. That covers a header with no `report-type`, which some real mail systems send, a doubled closing boundary, and the other cases under Other rules. Reading them would catch more dead addresses, at some risk of suspending the wrong person. `GET /reports` shows which were unreadable.
+5. **How long must reports be kept?** Forever, with the mail that they enclose, and there's no quota. So anyone who can mail a bounce mailbox can fill the disk, and then no bounce can be saved. The alternative is to remove old reports that no suspension names.
+6. **Should saved reports be read again?** They aren't. A bounce that came while the list was missing or wrong suspends nobody later, and a suspension that an earlier version made wrongly stays until staff lift it. Reading them again could undo what staff have lifted.
 
 ## Rules that must always hold
 1. My mail is only suspended if I'm on the list, and my own entry in a report says `failed` with a status that begins with 5.
@@ -15,11 +14,13 @@
 3. Each recipient that the server accepted gets exactly one final reply, in the order of acceptance, and a refused one gets none.
 4. Once the server says that a report is saved, that report and its suspensions survive a crash or a power failure.
 5. Staff can always see why someone is suspended, and nobody else can see or change anything.
+6. An entry whose original recipient is read as someone else's address never cuts off my mail, and is never the reason for a new suspension.
 
 ## Other rules
 - One malformed entry makes its whole report unreadable, since a misplaced blank line could give one person another's status. So does an entry with two `Original-Recipient` fields, a missing `Reporting-MTA` or closing MIME boundary, a second status part, or having over 10,000 entries.
 - A report is also unreadable if an enclosed report could pass for it: if another report begins before its status part and has no status by then, if its header has two `Content-Type` fields, or if its boundary comes again after the closing one. A report is unreadable too if its status is encoded, as in Base64, and decodes to text with no final line ending, since its last address may be cut short.
 - In a status, a line of only spaces counts as blank, so one inside an entry makes the report unreadable.
+- An entry belongs to its `Final-Recipient`. But if its `Original-Recipient` is a different address, listed or not, it suspends neither, and the report's other entries count as usual. The two fields are read alike, and compared as an address is with the list. An `Original-Recipient` that can't be read as an `rfc822` address is ignored.
 - One permanent failure suspends a subscriber, whatever their other entries in that report say.
 - A report is checked against the list as it is when the report first arrives, and never again. So supply the list before the first bounce.
 - A message with the same bytes as a saved one is counted under that report's id, and suspends nobody, so a retry can't undo a lifted suspension.

@@ -33,9 +33,14 @@ Suspensions and reports come 100 at a time. If a reply has `next`, pass that as 
 
 After a message, each accepted recipient gets 250 if it's on disk, 451 if it may not be, or 552 if it's over 10 MiB. An unreadable report is saved and gets 250 too. [NOTES.md](NOTES.md) has the other rules, and the open questions.
 
+## Forwarded reminders
+An entry whose `Original-Recipient` and `Final-Recipient` are different addresses suspends neither. That has two limits:
+- **A forward that the report doesn't reveal can't be noticed.** If `Original-Recipient` is missing, or can't be read as an address, the entry counts for its `Final-Recipient`.
+- **Address each reminder to the subscriber,** since those sent through an alias may suspend nobody. Likewise, a subscriber whose mail is forwarded to a dead mailbox may keep getting reminders.
+
 ## What's left out of the standards
 - **LMTP** has LHLO, MAIL, RCPT, DATA, RSET, NOOP, VRFY (always 252) and QUIT, with PIPELINING, ENHANCEDSTATUSCODES, 8BITMIME and SIZE. It leaves out CHUNKING, STARTTLS, AUTH, SMTPUTF8, the DSN parameters, EXPN and HELP. It adds no trace headers, and has no postmaster unless a `--mailbox` names one.
-- **Reports** are read from a `multipart/report` message's own `message/delivery-status` part, and only by `Final-Recipient`, `Action`, `Status` and `Diagnostic-Code`. Bounces in free text, forwarded reports, a status in uuencode and `message/global-delivery-status` are saved as unreadable.
+- **Reports** are read from a `multipart/report` message's own `message/delivery-status` part, and only by `Original-Recipient`, `Final-Recipient`, `Action`, `Status` and `Diagnostic-Code`. Bounces in free text, forwarded reports, a status in uuencode and `message/global-delivery-status` are saved as unreadable.
 - **Addresses** are ASCII, of the type `rfc822`. An entry for any other, or for one that has a domain in square brackets, a backslash, a source route, or a comment in its middle, matches nobody.
 
 ## What's proved
@@ -43,6 +48,7 @@ The proofs take the store library's word for how it keeps rows, and that a chang
 
 **Who is suspended**
 - A new message suspends exactly the listed subscribers whose own entry is `failed` with a status that begins with 5. If it's unreadable, or only reports good news or temporary trouble for someone, nothing changes for them. The entries are whatever the reader finds in the message's bytes. **That it finds the right ones, and standardizes addresses rightly, is only tested.**
+- An entry whose `Original-Recipient` is read as an address is never anyone else's own entry. Unless it's read as a different one, the entry belongs to its `Final-Recipient`. **Splitting a report into entries and fields, and reading the address in either field, are only tested.**
 - A message that's sent again gets the same id and suspends nobody, unless a different message with the same SHA-256 came before it. No message changes the list or lifts a suspension.
 - The mailing list is exactly the subscribers who aren't suspended. Replacing the list changes nothing else. Lifting a suspension leaves the other suspensions, the list and the reports as they were. The routes that call these are only tested, and so are reading the list that staff supply and writing out its addresses.
 
@@ -59,7 +65,7 @@ The proofs take the store library's word for how it keeps rows, and that a chang
 A change to the list, or one that lifts a suspension, isn't saved unless a signed-in member of staff made it.
 
 ## What's only tested
-- **Reading a report.** Drawn reports vary field order, case, folding, comments and Base64, among enclosed and quoted reports. Each entry has to be read as it was written. With a line lost, moved or copied, nobody may get another's action or status. Damage that leaves a well-formed report can't be noticed, such as a moved diagnostic, a moved line of Base64, or four lost lines that join halves of two entries and leave no field twice. An enclosed report mustn't be read, even if it shares the outer boundary and either is cut short.
+- **Reading a report.** Drawn reports vary field order, case, folding, comments, original recipients and Base64, among enclosed and quoted reports. Each entry has to be read as it was written. With a line lost, moved or copied, nobody may get another's action or status. Damage that leaves a well-formed report can't be noticed, such as a lost `Original-Recipient`, a `Final-Recipient` that's moved into the middle of a folded one, a moved diagnostic, a moved line of Base64, or four lost lines that join halves of two entries and leave no field twice. An enclosed report mustn't be read, even if it shares the outer boundary and either is cut short.
 - **Addresses that staff are given** are valid by RFC 5321, a bounce for one suspends that subscriber, and that can be lifted.
 - **LMTP's syntax.** Drawn sessions are pipelined and split across reads, and their replies and saved bytes are compared with a plain model's.
 - **The staff's routes** are compared with a plain model over drawn lists, bounces, repeats, lifts and power failures. Without a token, neither they nor the LMTP replies tell who is listed or suspended.

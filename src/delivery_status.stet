@@ -10,7 +10,8 @@ const max_diagnostic_size = 1_000  // The saved message has the rest.
 
 pub type Action = failed | delayed | delivered | relayed | expanded
 
-// What the report says about one recipient. The recipient is none if it isn't an Internet address.
+// What the report says about one recipient. The recipient is none if it isn't an Internet address,
+// or if the mail was addressed to someone else, so that a forwarded copy's fate is nobody's.
 pub data Entry { recipient: Address?, action: Action, status: Text, diagnostic: Text? }
 
 // Both are needed. A sender that gives up retrying reports `failed` with a 4.x.x status, and one
@@ -20,7 +21,7 @@ pub fn Entry.is_permanent_failure(self) -> Bool { @action is :failed and @status
 // The fields that are read, and that a group may have only once. Others are skipped.
 table Field          | label: Str {
   reporting_mta      | "Reporting-MTA"
-  original_recipient | "Original-Recipient"  // Only to notice two entries that are joined.
+  original_recipient | "Original-Recipient"
   final_recipient    | "Final-Recipient"
   action             | "Action"
   status             | "Status"
@@ -97,8 +98,11 @@ fn read_entry(group: Group) -> Entry fails Unreadable {
   action = bare_value(group, :action) else fail Unreadable.bad_action
   status = bare_value(group, :status) else fail Unreadable.bad_status
   if not is_status_code(status) { fail Unreadable.bad_status }
+
+  reached = address_in(group, :final_recipient)
+  was_forwarded = address_in(group, :original_recipient) is some(addressee) and reached != addressee
   Entry {
-    recipient: address_in(group, :final_recipient),
+    recipient: if was_forwarded { none } else { reached },
     action: Action.from_name(action.lower_ascii()) else fail Unreadable.bad_action,
     status,
     diagnostic: group.get(:diagnostic_code)

@@ -24,7 +24,7 @@ test "case, folding, comments, brackets and other fields don't matter" {
     Arrival-Date: Wed, 6 Jan 2027
       04:52:09 +0000
 
-    Original-Recipient: rfc822; bo@example.com
+    Original-Recipient: rfc822; "ann(1)"@example.com
     FINAL-RECIPIENT : RFC822 (a; b) ;
     \t<"ann(1)"@Example.com> (Ann "A)
     X-Status: 4.0.0
