@@ -6,7 +6,7 @@ import server/scenarios {
 }
 import server/two_worlds
 import ./drawn_reports { diagnostic, Fate, Fates, Person, Writer }
-import ./samples { entry, report }
+import ./samples { entry, report, report_of_parts, status_part, without_report_type }
 
 with scenarios
 
@@ -382,6 +382,41 @@ test "one that's the same address, or can't be read, doesn't stop a suspension" 
     original = each(`RFC822;<"ann"@EXAMPLE.com> (Ann)`, "x400; /G=Ann/", "ann")
     expect_report(report([ann_entry(original, "failed", "5.1.1")]), is_readable: true, suspended: 1)
     expect mailing_list() == "{alumnus}\n{cy}\n"
+  })
+}
+
+// ## Reports with no report-type
+
+const untyped = without_report_type(
+  report_of_parts([status_part([entry(cy, "failed", "5.1.1"), entry(ann, "failed", "4.4.7")])], "b")
+)
+
+test "a report with no report-type is read like any other" {
+  with_server(() => {
+    expect_report(untyped, is_readable: true, suspended: 1)
+    expect mailing_list() == "{ann}\n{alumnus}\n"
+  })
+}
+
+test "it's unreadable with a wrong or empty report-type, another type or no closing boundary" {
+  with_server(() => {
+    message = each(
+      untyped.replace("boundary=b", "boundary=b; report-type=disposition-notification"),
+      untyped.replace("boundary=b", `boundary=b; report-type=""`),
+      untyped.replace("multipart/report", "multipart/mixed"),
+      untyped.replace("--b--\r\n", ""),
+    )
+    expect_report(message, is_readable: false, suspended: 0)
+    expect mailing_list() == all_three
+  })
+}
+
+test "it's unreadable if its only status is in a report that it encloses" {
+  with_server(() => {
+    message = "Content-Type: multipart/report; boundary=b\r\n\r\n"
+      + "--b\r\nContent-Type: message/rfc822\r\n\r\n{ann_failed}\r\n--b--\r\n"
+    expect_report(message, is_readable: false, suspended: 0)
+    expect mailing_list() == all_three
   })
 }
 

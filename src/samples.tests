@@ -15,6 +15,11 @@ pub fn report_of_parts(parts: [Text], boundary: Str = "outer") -> Text {
     + "--{boundary}--\r\n"
 }
 
+// Takes the report-type out of a message's header, and out of any report inside it.
+pub fn without_report_type(message: Str) -> Text {
+  message.replace("; report-type=delivery-status", "")
+}
+
 pub fn report(entries: [Text]) -> Text {
   report_of_parts(["\r\nYour mail wasn't delivered.\r\n", status_part(entries)])
 }
