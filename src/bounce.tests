@@ -2,7 +2,7 @@ import codec
 import random
 import tasks
 import ./drawn_reports { decoy_report, diagnostic, Fate, Fates, Writer }
-import ./samples { entry, report, report_of_parts, status_part }
+import ./samples { entry, report, report_of_parts, status_part, without_report_type }
 
 const ann_delayed = entry("ann@example.com", "delayed", "4.4.1")
 const bo_failed = entry("bo@example.com", "failed", "5.1.1")
@@ -267,6 +267,71 @@ test "however many lines are lost, an entry that's left with three names isn't r
   }
 }
 
+// ## The report-type
+
+test "a report, whole or damaged, is read the same without its report-type" (
+  fates: Fates,
+  seed: Int,
+) {
+  var writer = Writer(seed), rng = random.new(seed)
+  typed = lines_of(writer.report(fates))
+  untyped = [without_report_type(typed[0])] + typed[1..]
+  expect read_report(untyped.join("\r\n")) == read_report(typed.join("\r\n"))
+  for damage in Damage.all {
+    from = rng.below(typed.size)
+    to = rng.below(typed.size)
+    expect read_report(damaged(untyped, damage, from, to).join("\r\n"))
+      == read_report(damaged(typed, damage, from, to).join("\r\n"))
+  }
+}
+
+// None of these is a report-type, though most have the word.
+const other_parameters: List<Text> = [
+  "",
+  ";",
+  "; charset=us-ascii",
+  "; x-report-type=other",
+  "; report-types=other",
+  "; note=report-type",
+  "; note =\r\n report-type",
+  `; note="a; report-type=other"`,
+  `; note="\\\"; report-type (("`,
+  `; note="a" (no (") report-type; report-type=other)`,
+]
+
+// The given parameter comes before or after the boundary and any of the others.
+fn report_with(parameter: Str) -> Text {
+  others = `; boundary="report-type"` + each(other_parameters)
+  parameters = each("{parameter}{others}", "{others}{parameter}")
+  without_report_type(report_of_parts([status_part([bo_failed])], "report-type"))
+    .replace("; boundary=report-type", parameters)
+}
+
+test "whatever its other parameters, a report is read if its report-type is right or absent" {
+  parameter = each(
+    "",
+    "; report-type=delivery-status",
+    ";\r\n\tREPORT-TYPE = \"Delivery-Status\"",
+    "; report-type*0=delivery-; report-type*1=status",
+  )
+  expect statuses(report_with(parameter)) == ["5.1.1"]
+}
+
+test "one that's wrong, empty or damaged isn't taken to be absent" {
+  parameter = each(
+    "; report-type=disposition-notification",
+    "; (a comment) Report-Type = other",
+    `; report-type=""`,
+    "; report-type=",
+    "; report-type",
+    "; REPORT-TYPE: other",
+    "\r\n report-type=other",
+    "; report-type*=unknown-charset''other",
+    "; report-type*1=other",
+  )
+  expect statuses(report_with(parameter)) fails :not_a_report
+}
+
 // ## Enclosed reports
 // Whatever else is made of a message, the entries of a report inside it are never its own.
 
@@ -278,32 +343,39 @@ fn expect_no_decoy(lines: [Text]) {
 // The outer boundary may look like an encoded word, which a header's reader would decode.
 const boundaries: List<Text> = ["outer", "=?utf-8?q?outer?="]
 
-// Writes each report's Content-Type on one line, or with a line for each parameter.
-fn with_layout(message: Str, boundary: Str, is_folded: Bool) -> Text {
-  gap = if is_folded { "\r\n\t" } else { " " }
+// A report's Content-Type is on one line, or has a line for each parameter.
+data Layout { is_folded: Bool, has_report_type: Bool }
+
+fn each_layout() -> Layout {
+  Layout { is_folded: each(false, true), has_report_type: each(true, false) }
+}
+
+fn with_layout(message: Str, boundary: Str, layout: Layout) -> Text {
+  gap = if layout.is_folded { "\r\n\t" } else { " " }
+  report_type: Text = if layout.has_report_type { ";{gap}report-type=delivery-status" } else { "" }
   message.replace(
     "; report-type=delivery-status; boundary={boundary}\r\n",
-    ";{gap}boundary=\"{boundary}\";{gap}report-type=delivery-status\r\n",
+    ";{gap}boundary=\"{boundary}\"{report_type}\r\n",
   )
 }
 
 // The other report may be attached, quoted or nested, and may use the same boundary.
-fn enclosing(boundary: Str, shares_boundary: Bool, is_folded: Bool) -> Text {
+fn enclosing(boundary: Str, shares_boundary: Bool, layout: Layout) -> Text {
   inner = if shares_boundary { boundary } else { "inner" }
   each("Content-Type: message/rfc822\r\n\r\n", "\r\nThey wrote\r\n", "")
-    + with_layout(decoy_report(inner), inner, is_folded)
+    + with_layout(decoy_report(inner), inner, layout)
 }
 
 test "an enclosed report isn't read, wherever it or the message is cut short" {
   boundary = each(boundaries)
-  is_folded = each(false, true)
-  enclosed = lines_of(enclosing(boundary, each(false, true), is_folded))
+  layout = each_layout()
+  enclosed = lines_of(enclosing(boundary, each(false, true), layout))
   own = each(own_part, own_part.replace("/delivery-status", "/global-delivery-status"))
   for kept in 0..=enclosed.size {
     other = enclosed[..kept].join("\r\n")
-    layouts: List<List<Text>> = [[own, other], [other, own], [other]]
-    for parts in layouts {
-      lines = lines_of(with_layout(report_of_parts(parts, boundary), boundary, is_folded))
+    orders: List<List<Text>> = [[own, other], [other, own], [other]]
+    for parts in orders {
+      lines = lines_of(with_layout(report_of_parts(parts, boundary), boundary, layout))
       for size in 0..=lines.size { expect_no_decoy(lines[..size]) }
     }
   }
@@ -311,11 +383,11 @@ test "an enclosed report isn't read, wherever it or the message is cut short" {
 
 test "nor is it when any line is lost, or any of its lines strays into the top header" {
   boundary = each(boundaries)
-  is_folded = each(false, true)
-  other = enclosing(boundary, each(false, true), is_folded)
+  layout = each_layout()
+  other = enclosing(boundary, each(false, true), layout)
   message =
     report_of_parts(if each(true, false) { [own_part, other] } else { [other, own_part] }, boundary)
-  lines = lines_of(with_layout(message, boundary, is_folded))
+  lines = lines_of(with_layout(message, boundary, layout))
   header_size = lines.find("") else panic("a blank line ends the header")
   for damage in Damage.all {
     for from in 0..lines.size {
