@@ -4,9 +4,8 @@
 1. **Is `Ann@example.com` the subscriber `ann@example.com`?** No. Only the domain ignores case, since the two may be different people's mailboxes. So the list has to spell each address as the reminders do.
 2. **Should a report be believed?** Anyone can mail a made-up report to a bounce mailbox, and the spec gives no way to tell. Every readable report is believed, and staff can lift a suspension.
 3. **Does every 5.x.x count?** Yes, as the spec says, including a full mailbox (5.2.2) and a refusal as spam (5.7.1), though the address may work again later.
-4. **Should a report that's slightly off be read?** It isn't, so a dead address keeps getting reminders. That covers a header with no `report-type`, which some real mail systems send, a doubled closing boundary, and the other cases under Other rules. Reading them would catch more dead addresses, at some risk of suspending the wrong person. `GET /reports` shows which were unreadable.
-5. **How long must reports be kept?** Forever, with the mail that they enclose, and there's no quota. So anyone who can mail a bounce mailbox can fill the disk, and then no bounce can be saved. The alternative is to remove old reports that no suspension names.
-6. **Should saved reports be read again?** They aren't. A bounce that came while the list was missing or wrong suspends nobody later, and a suspension that an earlier version made wrongly stays until staff lift it. Reading them again could undo what staff have lifted.
+4. **How long must reports be kept?** Forever, with the mail that they enclose, and there's no quota. So anyone who can mail a bounce mailbox can fill the disk, and then no bounce can be saved. The alternative is to remove old reports that no suspension names.
+5. **Should saved reports be read again?** They aren't. A bounce that came while the list was missing or wrong suspends nobody later, and a suspension that an earlier version made wrongly stays until staff lift it. Reading them again could undo what staff have lifted.
 
 ## Rules that must always hold
 1. My mail is only suspended if I'm on the list, and my own entry in a report says `failed` with a status that begins with 5.
@@ -15,8 +14,10 @@
 4. Once the server says that a report is saved, that report and its suspensions survive a crash or a power failure.
 5. Staff can always see why someone is suspended, and nobody else can see or change anything.
 6. An entry whose original recipient is read as someone else's address never cuts off my mail, and is never the reason for a new suspension.
+7. A report with no `report-type` suspends exactly those whom it would suspend with `report-type=delivery-status`.
 
 ## Other rules
+- A `multipart/report` needs no `report-type`. If it has one, that must be `delivery-status`, so one that's empty, has no `=` or can't be decoded makes the report unreadable.
 - One malformed entry makes its whole report unreadable, since a misplaced blank line could give one person another's status. So does an entry with two `Original-Recipient` fields, a missing `Reporting-MTA` or closing MIME boundary, a second status part, or having over 10,000 entries.
 - A report is also unreadable if an enclosed report could pass for it: if another report begins before its status part and has no status by then, if its header has two `Content-Type` fields, or if its boundary comes again after the closing one. A report is unreadable too if its status is encoded, as in Base64, and decodes to text with no final line ending, since its last address may be cut short.
 - In a status, a line of only spaces counts as blank, so one inside an entry makes the report unreadable.

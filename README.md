@@ -40,7 +40,7 @@ An entry whose `Original-Recipient` and `Final-Recipient` are different addresse
 
 ## What's left out of the standards
 - **LMTP** has LHLO, MAIL, RCPT, DATA, RSET, NOOP, VRFY (always 252) and QUIT, with PIPELINING, ENHANCEDSTATUSCODES, 8BITMIME and SIZE. It leaves out CHUNKING, STARTTLS, AUTH, SMTPUTF8, the DSN parameters, EXPN and HELP. It adds no trace headers, and has no postmaster unless a `--mailbox` names one.
-- **Reports** are read from a `multipart/report` message's own `message/delivery-status` part, and only by `Original-Recipient`, `Final-Recipient`, `Action`, `Status` and `Diagnostic-Code`. Bounces in free text, forwarded reports, a status in uuencode and `message/global-delivery-status` are saved as unreadable.
+- **Reports** are read from a `multipart/report` message's own `message/delivery-status` part, whether its `report-type` is `delivery-status` or is left out, and only by `Original-Recipient`, `Final-Recipient`, `Action`, `Status` and `Diagnostic-Code`. Bounces in free text, forwarded reports, a status in uuencode and `message/global-delivery-status` are saved as unreadable.
 - **Addresses** are ASCII, of the type `rfc822`. An entry for any other, or for one that has a domain in square brackets, a backslash, a source route, or a comment in its middle, matches nobody.
 
 ## What's proved
@@ -66,6 +66,7 @@ A change to the list, or one that lifts a suspension, isn't saved unless a signe
 
 ## What's only tested
 - **Reading a report.** Drawn reports vary field order, case, folding, comments, original recipients and Base64, among enclosed and quoted reports. Each entry has to be read as it was written. With a line lost, moved or copied, nobody may get another's action or status. Damage that leaves a well-formed report can't be noticed, such as a lost `Original-Recipient`, a `Final-Recipient` that's moved into the middle of a folded one, a moved diagnostic, a moved line of Base64, or four lost lines that join halves of two entries and leave no field twice. An enclosed report mustn't be read, even if it shares the outer boundary and either is cut short.
+- **A report with no `report-type`** is read just as it is with one, whole or damaged.
 - **Addresses that staff are given** are valid by RFC 5321, a bounce for one suspends that subscriber, and that can be lifted.
 - **LMTP's syntax.** Drawn sessions are pipelined and split across reads, and their replies and saved bytes are compared with a plain model's.
 - **The staff's routes** are compared with a plain model over drawn lists, bounces, repeats, lifts and power failures. Without a token, neither they nor the LMTP replies tell who is listed or suspended.

@@ -6,6 +6,9 @@ import extra/mime
 import ./delivery_status { Entry }
 import ./unreadable { Unreadable }
 
+const separators = ascii_set("; ")
+const name_bytes = ascii_set_where(c => c.is_letter() or c.is_digit() or "-_.".has(c))
+
 pub type Reading = entries(List<Entry>) | unreadable(Unreadable)
 
 pub fn read_report(message: [u8]) -> Reading {
@@ -81,9 +84,22 @@ fn closes_early(ending: [u8]) -> Bool {
 }
 
 fn is_report(headers: mime.Headers) -> Bool {
-  headers.content_type() == "multipart/report"
-    and headers.param_lossy("content-type", "report-type") is some(kind)
-    and kind.equals_no_case_ascii("delivery-status")
+  if headers.content_type() != "multipart/report" { return false }
+  if headers.param_lossy("content-type", "report-type") is some(kind) {
+    return kind.equals_no_case_ascii("delivery-status")
+  }
+
+  headers.get("content-type") is some(value) and not names_report_type(value.utf8_lossy())
+}
+
+// The library finds no parameter if it can't be decoded, or lacks its `=` or the `;` before it. So
+// this looks for the name anywhere but in a comment, a quotation or another parameter's value.
+fn names_report_type(content_type: Str) -> Bool {
+  bare = delivery_status.without_comments(content_type) else content_type
+  pieces = bare.replace(`\\`, "").replace(`\"`, "").split_text(`"`)
+  unquoted = pieces.chunks(2).map(pair => pair[0]).join(";")
+  words = unquoted.words().list().join(" ").replace("= ", "=").split_in(separators)
+  words.any(word => word[..word.bytes.skip(0, name_bytes)].equals_no_case_ascii("report-type"))
 }
 
 // Reads the body of the part whose header was just read.

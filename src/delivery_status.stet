@@ -131,11 +131,13 @@ fn is_status_code(text: Str) -> Bool {
   [subject, detail].all(number => 1 <= number.size <= 3 and number.bytes.all(c => c.is_digit()))
 }
 
-// Returns a field's value with a space for each comment, and trimmed. It's none if the field is
-// missing, or leaves a comment or a quotation open.
-fn bare_value(group: Group, field: Field) -> Text? {
+fn bare_value(group: Group, field: Field) -> Text? { without_comments(try group.get(field)) }
+
+// Returns a field's value with a space for each comment, and trimmed. It's none if the value leaves
+// a comment or a quotation open.
+pub fn without_comments(value: Str) -> Text? {
   var bare = "", comment_depth = 0, is_quoted = false, is_escaped = false
-  for c in (try group.get(field)).chars {
+  for c in value.chars {
     if comment_depth == 0 {
       bare.push_char(if c == '(' and not is_quoted { ' ' } else { c })
     }
