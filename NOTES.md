@@ -1,11 +1,7 @@
 # Notes
 
 ## Open questions about the spec
-1. **Is `Ann@example.com` the subscriber `ann@example.com`?** No. Only the domain ignores case, since the two may be different people's mailboxes. So the list has to spell each address as the reminders do.
-2. **Should a report be believed?** Anyone can mail a made-up report to a bounce mailbox, and the spec gives no way to tell. Every readable report is believed, and staff can lift a suspension.
-3. **Does every 5.x.x count?** Yes, as the spec says, including a full mailbox (5.2.2) and a refusal as spam (5.7.1), though the address may work again later.
-4. **How long must reports be kept?** Forever, with the mail that they enclose, and there's no quota. So anyone who can mail a bounce mailbox can fill the disk, and then no bounce can be saved. The alternative is to remove old reports that no suspension names.
-5. **Should saved reports be read again?** They aren't. A bounce that came while the list was missing or wrong suspends nobody later, and a suspension that an earlier version made wrongly stays until staff lift it. Reading them again could undo what staff have lifted.
+None.
 
 ## Rules that must always hold
 1. My mail is only suspended if I'm on the list, and my own entry in a report says `failed` with a status that begins with 5.
@@ -15,6 +11,7 @@
 5. Staff can always see why someone is suspended, and nobody else can see or change anything.
 6. An entry whose original recipient is read as someone else's address never cuts off my mail, and is never the reason for a new suspension.
 7. A report with no `report-type` suspends exactly those whom it would suspend with `report-type=delivery-status`.
+8. Data that an earlier version saved still opens, with every suspension and its reason.
 
 ## Other rules
 - A `multipart/report` needs no `report-type`. If it has one, that must be `delivery-status`, so one that's empty, has no `=` or can't be decoded makes the report unreadable.
@@ -22,8 +19,13 @@
 - A report is also unreadable if an enclosed report could pass for it: if another report begins before its status part and has no status by then, if its header has two `Content-Type` fields, or if its boundary comes again after the closing one. A report is unreadable too if its status is encoded, as in Base64, and decodes to text with no final line ending, since its last address may be cut short.
 - In a status, a line of only spaces counts as blank, so one inside an entry makes the report unreadable.
 - An entry belongs to its `Final-Recipient`. But if its `Original-Recipient` is a different address, listed or not, it suspends neither, and the report's other entries count as usual. The two fields are read alike, and compared as an address is with the list. An `Original-Recipient` that can't be read as an `rfc822` address is ignored.
+- The part of a subscriber's address before the @ keeps its case, and only the domain ignores it. So the list has to spell each address as the reminders do.
+- Every readable report is believed, though anyone can mail a made-up one. Staff can lift a suspension.
+- Every 5.x.x status counts, including a full mailbox (5.2.2) and a refusal as spam (5.7.1).
 - One permanent failure suspends a subscriber, whatever their other entries in that report say.
 - A report is checked against the list as it is when the report first arrives, and never again. So supply the list before the first bounce.
+- Saved reports aren't read again. So a change in how reports are read neither lifts an old suspension nor makes a new one from an old report, even if its bytes are sent again.
+- Reports are kept forever, with the mail that they enclose, and there's no quota. If the disk fills, no bounce can be saved.
 - A message with the same bytes as a saved one is counted under that report's id, and suspends nobody, so a retry can't undo a lifted suspension.
 - A suspension keeps its first reason, and lasts until staff lift it, even if the address leaves the list and returns.
 - A suspension shows the first 1,000 bytes of the diagnostic. The saved message has all of it.

@@ -31,7 +31,7 @@ Supply the list, deliver a bounce as the mail system would, and see the result:
 
 Suspensions and reports come 100 at a time. If a reply has `next`, pass that as `?cursor=` for more.
 
-After a message, each accepted recipient gets 250 if it's on disk, 451 if it may not be, or 552 if it's over 10 MiB. An unreadable report is saved and gets 250 too. [NOTES.md](NOTES.md) has the other rules, and the open questions.
+After a message, each accepted recipient gets 250 if it's on disk, 451 if it may not be, or 552 if it's over 10 MiB. An unreadable report is saved and gets 250 too. [NOTES.md](NOTES.md) has the other rules.
 
 ## Forwarded reminders
 An entry whose `Original-Recipient` and `Final-Recipient` are different addresses suspends neither. That has two limits:

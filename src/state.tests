@@ -72,6 +72,41 @@ test "a message is saved even if a different one has its digest" {
   expect state.receive("r3", Moment.epoch(), Arrival(envelope, "hello")) == "r1"
 }
 
+// Files a message as r1 without reading it, as a version that read it differently would have.
+fn state_with_old_report(message: Str, problem: Unreadable?, suspended: Int) -> State {
+  var state = state_with_list()
+  state.reports.put("r1", Report {
+    received: Moment.epoch(),
+    sender: "",
+    mailboxes: envelope.recipients,
+    deliveries: 1,
+    problem,
+    suspended,
+  })
+
+  state.messages.put("r1", Message { bytes: message.bytes })
+  state.report_ids.put(sha256.sha256(message), "r1")
+  state
+}
+
+test "a report that was saved as unreadable suspends nobody when it's sent again" {
+  message = samples.without_report_type(ann_failed)
+  var state = state_with_old_report(message, :not_a_report, suspended: 0)
+  expect state.receive("r2", Moment.epoch(), Arrival(envelope, message)) == "r1"
+  expect state.reports.get("r1") is some(report) and report.problem == :not_a_report
+  expect state.mailing_list() == [ann, bo]
+}
+
+test "a suspension that a forwarded entry once caused stays when its report is sent again" {
+  message = ann_failed.replace("Action:", "Original-Recipient: rfc822; bo@example.com\r\nAction:")
+  entry = Entry { recipient: ann, action: :failed, status: "5.1.1", diagnostic: none }
+  suspension = Suspension { since: Moment.epoch(), report_id: "r1", entry }
+  var state = state_with_old_report(message, none, suspended: 1)
+  state.suspensions.put(ann, suspension)
+  expect state.receive("r2", Moment.epoch(), Arrival(envelope, message)) == "r1"
+  expect state.suspensions.get(ann) == suspension
+}
+
 // ## The rules
 // These tests break each rule on purpose, which the server never does.
 
