@@ -15,6 +15,7 @@ STAFF_PORT = LMTP_PORT + 1
 TOKEN = "a-token-for-the-tests"
 MAILBOX = "bounces@mag.example"
 MAX_MESSAGE = 10 << 20
+MAX_HEADER = 1 << 20
 MAX_LIST = 32 << 20
 
 server = None
@@ -126,6 +127,16 @@ def large_and_odd_reports_are_answered():
         assert "unreadable" in newest_report()
 
 
+def the_largest_original_recipient_and_untyped_header_are_read():
+    staff("/subscribers", "PUT", address(300) + address(301) + address(302))
+    forwarded = failure(302, b"Original-Recipient: rfc822; %s\r\n" % address(300).strip())
+    illegible = b"Original-Recipient: rfc822; a@%s\r\n" % (b"\xff" * (MAX_MESSAGE - 1000))
+    assert deliver(report(forwarded + failure(300, illegible))) == [250]
+    parameters = b";" * (MAX_HEADER - 1000)
+    assert deliver(report(failure(301)).replace(b"report-type=delivery-status", parameters)) == [250]
+    assert staff("/mailing-list") == address(302)
+
+
 def the_largest_list_and_report_work():
     addresses = [address(n) for n in range(1000, 1000 + MAX_LIST // 32)]
     staff("/subscribers", "PUT", b"".join(addresses).replace(b"reader", b"former"))
@@ -143,6 +154,7 @@ try:
         the_largest_message_is_saved_and_a_larger_one_is_refused,
         a_bare_lf_ends_no_line_in_a_message_that_is_skipped,
         large_and_odd_reports_are_answered,
+        the_largest_original_recipient_and_untyped_header_are_read,
         the_largest_list_and_report_work,
     ):
         began = time.monotonic()
