@@ -12,6 +12,8 @@ None.
 6. An entry whose original recipient is read as someone else's address never cuts off my mail, and is never the reason for a new suspension.
 7. A report with no `report-type` suspends exactly those whom it would suspend with `report-type=delivery-status`.
 8. Data that an earlier version saved still opens, with every suspension and its reason.
+9. The history explains where I stand. I'm suspended exactly when the last `suspended` or `lifted` event whose `address` is mine is a `suspended` one, and it gives my suspension's time, reason and report.
+10. Once a report or a lift is confirmed, its events are there exactly once, even after a crash, and they never change.
 
 ## Other rules
 - A `multipart/report` needs no `report-type`. If it has one, that must be `delivery-status`, so one that's empty, has no `=` or can't be decoded makes the report unreadable.
@@ -28,7 +30,12 @@ None.
 - Reports are kept forever, with the mail that they enclose, and there's no quota. If the disk fills, no bounce can be saved.
 - A message with the same bytes as a saved one is counted under that report's id, and suspends nobody, so a retry can't undo a lifted suspension.
 - A suspension keeps its first reason, and lasts until staff lift it, even if the address leaves the list and returns.
-- A suspension shows the first 1,000 bytes of the diagnostic. The saved message has all of it.
+- A suspension or an event shows the first 1,000 bytes of the diagnostic. The saved message has all of it.
+- Each entry of a new readable report makes one event, in the entries' order, and so does each lift. An unreadable report, a repeat, a refused lift and a new list make none. Events are kept forever, in the order that they were made, whatever the clock says.
+- An entry's outcome is the first that applies of `not-permanent`, `no-address`, `forwarded`, `not-listed`, `already-suspended` and `suspended`. Its event has an `original` if the `Original-Recipient` is read as an address and the `Final-Recipient` isn't read as the same one, or isn't read at all.
+- A lift's event names the member of staff, and has the status, diagnostic and report of the suspension that it ended. Its note may have 500 bytes, and an empty one is none. A longer one gets 400, even if there's nothing to lift.
+- The history's `address` filter matches an event's `address` or `original`. An address that the server has never seen has no events, and is neither listed nor mailed. An empty `address` or `outcome` gets 400, like any other that isn't one.
+- Each suspension from before there was a history has one `suspended` event, at its `since`. These count as made first, in order of `since`, and then of address as `GET /suspensions` orders them. Old reports make no other events.
 - Staff get each address with its domain in lower case, and with quotes just where RFC 5321 needs them. So `a..b@example.com` and `"a..b"@example.com` are one subscriber, who is written the second way.
 - A list may have 32 MiB, and is refused whole if a line is neither blank nor an address. An empty one removes every subscriber. Bounces wait while it's replaced, which takes several seconds for a million new addresses, and about a minute for the most that fit.
 - Bounce mailboxes ignore case, and a report lists each once, in lower case. Any sender is accepted, and not just the empty one.
