@@ -51,7 +51,7 @@ test "a bounce as Postfix writes it is read" {
 
     """
   [found] = read_entries(message.replace("\n", each("\r\n", "\n"))) else panic("there's one entry")
-  expect found.recipient is some(address) and address == "bo@example.com"
+  expect found.owner() is some(address) and address == "bo@example.com"
   expect found.action == :failed and found.status == "5.1.1"
   expect found.diagnostic == "smtp; 550 5.1.1 User unknown"
 }
@@ -158,12 +158,14 @@ test "whatever the layout, each entry is read as it was written" (fates: Fates, 
     for position, fate in fates {
       found = entries[position]
       if fate.is_for_someone_else() {
-        expect found.recipient is none
+        expect found.owner() is none
         expect found.action == fate.action and found.status == fate.status(position)
       } else {
         expect fate.matches(position, found)
       }
 
+      expect found.recipient is some(address) and Text(address) == fate.person.address
+      expect found.original.map(original => Text(original)) == fate.other_addressee()
       expect found.diagnostic == diagnostic(position)
     }
   }
@@ -174,7 +176,7 @@ test "whatever the layout, each entry is read as it was written" (fates: Fates, 
 
 fn expect_no_false_entry(lines: [Text], fates: [Fate]) {
   :entries(entries) = read_report(lines.join("\r\n")) else return
-  for found in entries.filter(found => found.recipient is not none) {
+  for found in entries.filter(found => found.owner() is not none) {
     expect any position in 0..fates.size { fates[position].matches(position, found) }
   }
 }

@@ -10,9 +10,19 @@ const max_diagnostic_size = 1_000  // The saved message has the rest.
 
 pub type Action = failed | delayed | delivered | relayed | expanded
 
-// What the report says about one recipient. The recipient is none if it isn't an Internet address,
-// or if the mail was addressed to someone else, so that a forwarded copy's fate is nobody's.
-pub data Entry { recipient: Address?, action: Action, status: Text, diagnostic: Text? }
+// What the report says about one recipient.
+pub data Entry {
+  recipient: Address?,        // the Final-Recipient, if it's an Internet address
+  original: Address? = none,  // the Original-Recipient, if it's a different one
+  action: Action,
+  status: Text,
+  diagnostic: Text?,
+}
+
+// Whose own entry this is. A forwarded copy's fate is nobody's.
+pub fn Entry.owner(self) -> Address? {
+  if @original is none { @recipient } else { none }
+}
 
 // Both are needed. A sender that gives up retrying reports `failed` with a 4.x.x status, and one
 // that's still trying may report `delayed` with any status.
@@ -78,17 +88,27 @@ fn begin_field(edit group: Group, line: Str) -> Position fails Unreadable {
 
 fn read_entry(group: Group) -> Entry fails Unreadable {
   // The fate of mail that was addressed to one person is never given to another.
-  claim if succeeds and result.recipient is some(person) {
+  claim if succeeds and result.owner() is some(person) {
     address_in(group, :original_recipient) is none
       or address_in(group, :original_recipient) == person
   }
 
   // An entry is its final recipient's or nobody's, and is theirs unless it names someone else.
   claim if succeeds {
-    result.recipient == address_in(group, :final_recipient)
-      or (result.recipient is none
+    result.owner() == address_in(group, :final_recipient)
+      or (result.owner() is none
         and address_in(group, :original_recipient) is some(original)
         and address_in(group, :final_recipient) != original)
+  }
+
+  // Both addresses are kept, unless they're the same.
+  claim if succeeds {
+    result.recipient == address_in(group, :final_recipient)
+      and if address_in(group, :original_recipient) == result.recipient {
+        result.original is none
+      } else {
+        result.original == address_in(group, :original_recipient)
+      }
   }
 
   if not (bare_value(group, :final_recipient) is some(recipient) and recipient.has(';')) {
@@ -100,9 +120,10 @@ fn read_entry(group: Group) -> Entry fails Unreadable {
   if not is_status_code(status) { fail Unreadable.bad_status }
 
   reached = address_in(group, :final_recipient)
-  was_forwarded = address_in(group, :original_recipient) is some(addressee) and reached != addressee
+  addressee = address_in(group, :original_recipient)
   Entry {
-    recipient: if was_forwarded { none } else { reached },
+    recipient: reached,
+    original: if addressee == reached { none } else { addressee },
     action: Action.from_name(action.lower_ascii()) else fail Unreadable.bad_action,
     status,
     diagnostic: group.get(:diagnostic_code)

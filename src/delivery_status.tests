@@ -6,7 +6,7 @@ const delayed = "Action: delayed\r\nStatus: 4.4.1\r\n"
 
 fn summary(body: Str) -> List<Text> {
   parse(body).map(entry => {
-    recipient = entry.recipient.map(address => Text(address)) else "nobody"
+    recipient = entry.owner().map(address => Text(address)) else "nobody"
     "{recipient} {entry.action.name} {entry.status}"
   })
 }
@@ -50,6 +50,13 @@ test "a recipient that isn't one Internet address is nobody" {
     "rfc822; <ann@example.com",
   )
   expect summary("{opening}Final-Recipient: {recipient}\r\n{failed}") == ["nobody failed 5.1.1"]
+}
+
+test "an original recipient is kept even if the final one isn't an address" {
+  fields = "Original-Recipient: rfc822; ann@example.com\r\nFinal-Recipient: x400; /G=Ann/\r\n"
+  [entry] = parse("{opening}{fields}{failed}") else panic("there's one entry")
+  expect entry.recipient is none and entry.owner() is none
+  expect entry.original == Address("ann@example.com")
 }
 
 test "a missing or misplaced blank line makes the report unreadable" {

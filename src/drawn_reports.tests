@@ -24,13 +24,16 @@ pub type Origin = unstated | illegible | same_person | sent_to(Person) | namesak
 pub data Fate { person: Person, action: Action, class: Class, origin: Origin = :unstated }
 pub type Fates = List<Fate> where 1 <= it.size <= 4
 
-pub fn Fate.is_for_someone_else(self) -> Bool {
+// The address that the mail was first sent to, if that's given and is someone else's.
+pub fn Fate.other_addressee(self) -> Text? {
   match @origin {
-    :unstated | :illegible | :same_person => false
-    :sent_to(addressee) => addressee != @person
-    :namesake => true
+    :unstated | :illegible | :same_person => none
+    :sent_to(addressee) => if addressee == @person { none } else { Text(addressee.address) }
+    :namesake => "{@person.name.upper_ascii()}@example.com"
   }
 }
+
+pub fn Fate.is_for_someone_else(self) -> Bool { @other_addressee() is not none }
 
 // Each entry's status and diagnostic have its position, so that none can pass for its neighbor's.
 pub fn Fate.status(self, position: Int) -> Text { "{@class.digit}.1.{position}" }
@@ -38,7 +41,7 @@ pub fn Fate.status(self, position: Int) -> Text { "{@class.digit}.1.{position}" 
 pub fn diagnostic(position: Int) -> Text { "smtp; {position} Action: failed Status: 5.9.9 (sic" }
 
 pub fn Fate.matches(self, position: Int, entry: Entry) -> Bool {
-  entry.recipient is some(address)
+  entry.owner() is some(address)
     and Text(address) == @person.address
     and entry.action == @action
     and entry.status == @status(position)

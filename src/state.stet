@@ -47,7 +47,7 @@ pub State is saved_state.Stored {
     has_cause = after.suspensions.all_changes(before.suspensions, (address, _, new_row) => {
       Suspension { entry, .. } = new_row else return true
       before.subscribers.has(address)
-        and entry.recipient == address
+        and entry.owner() == address
         and entry.action is :failed
         and entry.status.starts_with("5")
     })
@@ -172,13 +172,13 @@ spec fn has_failed_for_good(reading: Reading, address: Address) -> Bool {
 }
 
 spec fn is_cause(entry: Entry, address: Address) -> Bool {
-  entry.recipient == address and entry.action is :failed and entry.status.starts_with("5")
+  entry.owner() == address and entry.action is :failed and entry.status.starts_with("5")
 }
 
 spec fn says_nothing_final(reading: Reading, address: Address) -> Bool {
   :entries(entries) = reading else return true
   every entry in entries {
-    entry.recipient != address or entry.action is not :failed or entry.status.starts_with("4")
+    entry.owner() != address or entry.action is not :failed or entry.status.starts_with("4")
   }
 }
 
@@ -294,7 +294,7 @@ fn State.suspend_failures(edit self, report_id: Str, now: Moment, entries: [Entr
 
   var count = 0
   for entry in entries {
-    address = entry.recipient else continue
+    address = entry.owner() else continue
     if entry.is_permanent_failure()
         and @subscribers.has(address)
         and not @suspensions.has(address) {
