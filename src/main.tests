@@ -1,8 +1,9 @@
 // These tests run the real main on a simulated network, disk and clock.
+import json { Json }
 import tasks
 import server/scenarios {
-  anonymous, as_user, checkpoint, close, connect_to, power_loss, run_command, send_sigterm,
-  set_disk_fault, start, wait, write_bytes, Reply, TestClient,
+  anonymous, as_user, checkpoint, close, connect_to, move_clock, power_loss, run_command,
+  send_sigterm, set_disk_fault, start, wait, write_bytes, Reply, TestClient,
 }
 import server/two_worlds
 import ./drawn_reports { diagnostic, Fate, Fates, Person, Writer }
@@ -420,6 +421,98 @@ test "it's unreadable if its only status is in a report that it encloses" {
   })
 }
 
+// ## History
+
+// An event as staff get it.
+data SeenEvent {
+  at: Text,
+  outcome: Text,
+  address: Text? = none,
+  original: Text? = none,
+  action: Text? = none,
+  status: Text,
+  diagnostic: Text? = none,
+  report: Text,
+}
+
+SeenEvent is Json { null_is_none = false }  // A field with no value has to be left out.
+
+fn events_in(page: Reply) -> List<SeenEvent> {
+  json.decode<List<SeenEvent>>(page.json_at("events"))
+}
+
+fn history(query: Str = "") -> List<SeenEvent> { events_in(pat().get("/history?{query}")) }
+
+fn outcomes(query: Str = "") -> List<Text> { history(query).map(event => event.outcome) }
+
+fn last_received() -> Text { pat().get("/reports").text_at("reports.0.received") }
+
+const seven_entries = report([
+  entry(ann, "Delayed", "4.4.1"),
+  entry(ann, "failed", "5.1.1"),
+  entry(ann, "failed", "5.2.1"),
+  "Original-Recipient: rfc822; {alumnus}\r\n" + entry(cy, "failed", "5.7.1"),
+  entry("CY@Example.COM", "failed", "5.1.1"),
+  entry("/G=Di/", "failed", "5.1.1").replace("rfc822", "x400"),
+  entry(cy, "failed", "4.4.7"),
+])
+
+test "each entry makes an event, which says what came of it" {
+  with_server(() => {
+    _ = put_list(all_three)
+    id = deliver(seven_entries)
+    expect pat().get("/reports").int_at("reports.0.suspended") == 1
+
+    failed = SeenEvent {
+      at: last_received(),
+      outcome: "",
+      action: "failed",
+      status: "5.1.1",
+      report: id,
+    }
+
+    expect history() == [
+      SeenEvent { ..failed, outcome: "not-permanent", address: cy, status: "4.4.7" },
+      SeenEvent { ..failed, outcome: "no-address" },
+      SeenEvent { ..failed, outcome: "not-listed", address: "CY@example.com" },
+      SeenEvent { ..failed, outcome: "forwarded", address: cy, original: alumnus, status: "5.7.1" },
+      SeenEvent { ..failed, outcome: "already-suspended", address: ann, status: "5.2.1" },
+      SeenEvent { ..failed, outcome: "suspended", address: ann },
+      SeenEvent {
+        ..failed,
+        outcome: "not-permanent",
+        address: ann,
+        action: "delayed",
+        status: "4.4.1",
+      },
+    ]
+  })
+}
+
+test "an event's addresses are written as staff get them, and its diagnostic is cut short" {
+  with_server(() => {
+    _ = deliver(report([
+      entry("a..b@EXAMPLE.com", "failed", "5.1.1")
+        + "Original-Recipient: rfc822; <.c@example.com>\r\n"
+        + "Diagnostic-Code: {"x".repeat(1_001)}\r\n",
+    ]))
+    [event] = history() else panic("one entry makes one event")
+    expect event.address == `"a..b"@example.com` and event.original == `".c"@example.com`
+    expect event.diagnostic == "x".repeat(1_000)
+  })
+}
+
+test "the last event that was made comes first, even if the clock goes back" {
+  with_server(() => {
+    _ = deliver(report([entry(ann, "delayed", "4.4.1")]))
+    move_clock(-2h)
+    start([])
+    _ = deliver(ann_failed)
+    [later, earlier] = history() else panic("two entries make two events")
+    expect later.status == "5.1.1" and later.at < earlier.at
+  })
+}
+
 // ## The subscriber list
 
 test "a new list replaces the old one, and survives a power failure" {
@@ -523,7 +616,7 @@ test "every route needs a staff token" {
       expect stranger.put("/subscribers", "", :text).status() == 401
       expect stranger.delete("/suspensions/{ann}").status() == 401
       expect stranger.delete("/suspensions?address={ann}").status() == 401
-      for path in ["/mailing-list", "/suspensions", "/reports", "/reports/1"] {
+      for path in ["/mailing-list", "/suspensions", "/reports", "/reports/1", "/history"] {
         expect stranger.get(path).status() == 401
       }
     }

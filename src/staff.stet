@@ -4,6 +4,7 @@ import json { Json }
 import server/http { Request, Response, SignedIn }
 import server/verbs { Verbs }
 import ./address { Address }
+import ./history { Event }
 import ./state { database, Report, Suspension }
 import ./subscriber_list
 
@@ -22,6 +23,7 @@ pub fn add_routes(edit router: http.Router<Text>) {
   router.write("DELETE /suspensions", lift_by_query)
   router.read("GET /reports", list_reports)
   router.read("GET /reports/:id", download_report)
+  router.read("GET /history", list_events)
 }
 
 // A page's `next` is the cursor for the page after it.
@@ -136,4 +138,42 @@ fn list_reports(_: SignedIn<Text>, request: Request, paging: Paging) -> ReportPa
 fn download_report(_: SignedIn<Text>, request: Request, id: Str) -> Response {
   message = database.read(request, state => error.found(state.messages.get(id)))
   http.bytes(200, "message/rfc822", message.bytes).as_attachment("{id}.eml")
+}
+
+// ## History
+
+data EventView {
+  at: Moment,
+  outcome: Text,
+  address: Text?,
+  original: Text?,
+  action: Text?,
+  status: Text,
+  diagnostic: Text?,
+  report: Text,
+}
+
+data EventPage is Json { events: List<EventView>, next: Text? }
+
+fn event_view(event: Event) -> EventView {
+  EventView {
+    at: event.at,
+    outcome: event.outcome.label,
+    address: event.address.map(address => address.written()),
+    original: event.original.map(original => original.written()),
+    action: event.action.map(action => Text(action.name)),
+    status: event.status,
+    diagnostic: event.diagnostic,
+    report: event.report_id,
+  }
+}
+
+// The last that was made comes first.
+fn list_events(_: SignedIn<Text>, request: Request, paging: Paging) -> EventPage {
+  database.read(request, state => {
+    page = state.history.events.all()
+      .reversed()
+      .page(paging.cursor, page_size, (_, event) => event_view(event))
+    EventPage { events: page.items, next: page.next }
+  })
 }

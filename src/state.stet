@@ -5,6 +5,7 @@ import server/store
 import ./address { Address }
 import ./bounce { Reading }
 import ./delivery_status { Entry }
+import ./history { Event, History, Outcome }
 import ./session { mailboxes_reached, Envelope }
 import ./unreadable { Unreadable }
 
@@ -35,6 +36,7 @@ pub type State {
   pub readonly reports: store.Table<Text, Report, store.OnDisk> = store.Table(),
   pub readonly messages: store.Table<Text, Message, store.OnDisk> = store.Table(),
   report_ids: store.Table<Digest, Text, store.OnDisk> = store.Table(),
+  pub readonly history: History = History(),
 }
 
 pub State is store.Tables
@@ -79,6 +81,10 @@ pub State is saved_state.Stored {
     are_known = after.report_ids.all_old_rows(before.report_ids, _ => false)
     kept_digests = tx.keeps_rule("a saved message is always known by its digest", are_known)
     proved require kept_digests
+
+    are_fixed = after.history.events.all_old_rows(before.history.events, _ => false)
+    kept_events = tx.keeps_rule("an event is never changed or removed", are_fixed)
+    proved require kept_events
 
     // Only a staff token gives a change a user. A proof can't see the sign-in, so this is guarded.
     is_permitted = tx.user_id != ""
@@ -267,7 +273,7 @@ fn State.count_repeat(edit self, id: Str, envelope: Envelope) {
 fn State.add_report(edit self, id: Str, now: Moment, arrival: Arrival) {
   var problem: Unreadable? = none, suspended = 0
   match arrival.reading {
-    :entries(entries) => suspended = @suspend_failures(id, now, entries)
+    :entries(entries) => suspended = @apply_entries(id, now, entries)
     :unreadable(reason) => problem = reason
   }
 
@@ -284,8 +290,8 @@ fn State.add_report(edit self, id: Str, now: Moment, arrival: Arrival) {
   if not @report_ids.has(arrival.digest) { @report_ids.insert(arrival.digest, id) }
 }
 
-// Returns how many it suspended. Someone who's already suspended keeps their first reason.
-fn State.suspend_failures(edit self, report_id: Str, now: Moment, entries: [Entry]) -> Int {
+// Makes an event of each entry, and returns how many subscribers it suspended.
+fn State.apply_entries(edit self, report_id: Str, now: Moment, entries: [Entry]) -> Int {
   claim every address: Address {
     @is_suspended(address)
       == ((old self).is_suspended(address)
@@ -294,14 +300,22 @@ fn State.suspend_failures(edit self, report_id: Str, now: Moment, entries: [Entr
 
   var count = 0
   for entry in entries {
-    address = entry.owner() else continue
-    if entry.is_permanent_failure()
-        and @subscribers.has(address)
-        and not @suspensions.has(address) {
+    outcome = @outcome_of(entry)
+    @history.add(Event.of_entry(entry, outcome, report_id, now))
+    if outcome is :suspended and entry.recipient is some(address) {
       @suspensions.insert(address, Suspension { since: now, report_id, entry })
       count += 1
     }
   }
 
   count
+}
+
+// Someone who's already suspended keeps their first reason.
+fn State.outcome_of(self, entry: Entry) -> Outcome {
+  if not entry.is_permanent_failure() { return :not_permanent }
+  address = entry.recipient else return :no_address
+  if entry.original is not none { return :forwarded }
+  if not @subscribers.has(address) { return :not_listed }
+  if @suspensions.has(address) { :already_suspended } else { :suspended }
 }

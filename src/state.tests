@@ -155,6 +155,10 @@ test "only staff can change the list or lift a suspension" {
     == is_staff
 }
 
+test "an event can't be removed" {
+  expect not is_allowed(ann_failed, state => state.history = History())
+}
+
 test "a report can't be removed or rewritten" {
   expect not is_allowed(state => state.reports.remove("r1"))
   expect not is_allowed(state => state.messages.remove("r1"))
