@@ -1,4 +1,4 @@
-// What each report said about each address, and what came of it. Events are only ever added.
+// What came of each entry in a report, and each lift by staff. Events are only ever added.
 import server/store
 import ./address { Address }
 import ./delivery_status { Action, Entry }
@@ -10,8 +10,10 @@ pub table Outcome   | label: Str {
   not_listed        | "not-listed"
   already_suspended | "already-suspended"
   suspended         | "suspended"
+  lifted            | "lifted"
 }
 
+// A lift has the status, diagnostic and report of the suspension that it ended, and no action.
 pub data Event {
   at: Moment,
   outcome: Outcome,
@@ -21,6 +23,8 @@ pub data Event {
   status: Text,
   diagnostic: Text?,
   report_id: Text,
+  by: Text? = none,  // who lifted it
+  note: Text? = none,
 }
 
 pub fn Event.of_entry(entry: Entry, outcome: Outcome, report_id: Str, at: Moment) -> Event {

@@ -2,7 +2,7 @@
 import json { Json }
 import tasks
 import server/scenarios {
-  anonymous, as_user, checkpoint, close, connect_to, move_clock, power_loss, run_command,
+  anonymous, as_user, checkpoint, close, connect_to, kill, move_clock, power_loss, run_command,
   send_sigterm, set_disk_fault, start, wait, write_bytes, Reply, TestClient,
 }
 import server/two_worlds
@@ -12,20 +12,22 @@ import ./samples { entry, report, report_of_parts, status_part, without_report_t
 with scenarios
 
 const token = "[REDACTED]"
+const sams_token = "another-token-for-the-tests"
 const one = "one@mag.example"
 const two = "two@mag.example"
 
 fn with_server(scenario: fn()) {
   addresses = ["--listen", "127.0.0.1:2424", "--staff", "127.0.0.1:8090"]
-  scenarios.run(
-    main,
-    settings: addresses + ["--mailbox", one, "--mailbox", two, "STAFF_TOKENS=pat:{token}"],
-    scenario,
-  )
+  tokens = "STAFF_TOKENS=pat:{token},sam:{sams_token}"
+  scenarios.run(main, settings: addresses + ["--mailbox", one, "--mailbox", two, tokens], scenario)
 }
 
 fn pat() -> TestClient {
   as_user("pat").with_header("authorization", "Bearer {token}")
+}
+
+fn sam() -> TestClient {
+  as_user("sam").with_header("authorization", "Bearer {sams_token}")
 }
 
 fn put_list(list: Str) -> Reply { pat().put("/subscribers", list, :text) }
@@ -433,6 +435,8 @@ data SeenEvent {
   status: Text,
   diagnostic: Text? = none,
   report: Text,
+  by: Text? = none,
+  note: Text? = none,
 }
 
 SeenEvent is Json { null_is_none = false }  // A field with no value has to be left out.
@@ -510,6 +514,78 @@ test "the last event that was made comes first, even if the clock goes back" {
     _ = deliver(ann_failed)
     [later, earlier] = history() else panic("two entries make two events")
     expect later.status == "5.1.1" and later.at < earlier.at
+  })
+}
+
+test "a lift makes an event, but a refused one, a repeat and an unreadable report make none" {
+  with_server(() => {
+    _ = put_list(all_three)
+    full = report([entry(ann, "failed", "5.2.2") + "Diagnostic-Code: smtp; 552 full\r\n"])
+    first = SeenEvent {
+      report: deliver(full),
+      at: last_received(),
+      outcome: "suspended",
+      address: ann,
+      action: "failed",
+      status: "5.2.2",
+      diagnostic: "smtp; 552 full",
+    }
+
+    wait(1m)
+    for status in [204, 404] {
+      expect sam().delete("/suspensions/ann%40example.com?note=She%20phoned").status() == status
+    }
+
+    wait(1m)
+    for message in [full, "hello\r\n"] { _ = deliver(message) }
+    id = deliver(ann_failed)
+
+    events = history()
+    [second, lifted, _] = events else panic("there are three events")
+    expect second
+      == SeenEvent { ..first, at: last_received(), status: "5.1.1", diagnostic: none, report: id }
+    expect lifted == SeenEvent {
+      ..first,
+      at: lifted.at,
+      outcome: "lifted",
+      action: none,
+      by: "sam",
+      note: "She phoned",
+    }
+
+    expect events[2] == first and first.at < lifted.at < second.at
+
+    if each(true, false) { kill() } else { power_loss() }
+    start([])
+    expect history() == events
+  })
+}
+
+// Either route, up to where a note's text would begin.
+const lifts_with_note: List<Text> = ["/suspensions?address={ann}&note=", "/suspensions/{ann}?note="]
+
+test "a note may have 500 bytes, and nothing is lifted with a longer one" {
+  with_server(() => {
+    route = each(lifts_with_note)
+    _ = put_list(all_three)
+    _ = deliver(ann_failed)
+    longest = "é".repeat(250)
+    for extra in ["é", "x"] {
+      expect pat().delete(route + "{longest}{extra}".percent_encode()).status() == 400
+    }
+
+    expect mailing_list() == "{alumnus}\n{cy}\n" and outcomes() == ["suspended"]
+    expect pat().delete(route + longest.percent_encode()).status() == 204
+    expect history()[0].note == longest and history()[0].by == "pat"
+  })
+}
+
+test "an empty note is none" {
+  with_server(() => {
+    _ = put_list(all_three)
+    _ = deliver(ann_failed)
+    expect pat().delete(each(lifts_with_note)).status() == 204
+    expect history()[0].outcome == "lifted" and history()[0].note is none
   })
 }
 

@@ -80,21 +80,35 @@ fn list_suspensions(_: SignedIn<Text>, request: Request, paging: Paging) -> Susp
   })
 }
 
-fn lift_by_path(caller: SignedIn<Text>, request: Request, address: http.WithSlashes) -> Response {
-  lift_suspension(caller, request, address.text)
+type Note = Text where it.size <= 500
+data Why is http.Query { note: Note? }  // An empty one is read as none.
+
+fn lift_by_path(
+  caller: SignedIn<Text>,
+  request: Request,
+  address: http.WithSlashes,
+  why: Why,
+) -> Response {
+  lift_suspension(caller, request, address.text, why.note)
 }
 
 // The router refuses a path that has . or .. as a segment, as the address a/./b@example.com would.
-data Whom is http.Query { address: Text }
+data Whom is http.Query { address: Text, note: Note? }
 
 fn lift_by_query(caller: SignedIn<Text>, request: Request, whom: Whom) -> Response {
-  lift_suspension(caller, request, whom.address)
+  lift_suspension(caller, request, whom.address, whom.note)
 }
 
-fn lift_suspension(caller: SignedIn<Text>, request: Request, address: Str) -> Response {
+fn lift_suspension(
+  caller: SignedIn<Text>,
+  request: Request,
+  address: Str,
+  note: Note?,
+) -> Response {
   subscriber = error.found(Address.parse(address))
-  database.write(request, caller, (state, _) => {
-    if state.lift_suspension(subscriber) { http.empty(204) } else { fail error.new(404) }
+  database.write(request, caller, (state, tx) => {
+    if not state.lift_suspension(subscriber, tx.now, tx.user_id, note) { fail error.new(404) }
+    http.empty(204)
   })
 }
 
@@ -151,6 +165,8 @@ data EventView {
   status: Text,
   diagnostic: Text?,
   report: Text,
+  by: Text?,
+  note: Text?,
 }
 
 data EventPage is Json { events: List<EventView>, next: Text? }
@@ -165,6 +181,8 @@ fn event_view(event: Event) -> EventView {
     status: event.status,
     diagnostic: event.diagnostic,
     report: event.report_id,
+    by: event.by,
+    note: event.note,
   }
 }
 

@@ -148,7 +148,13 @@ pub fn State.replace_subscribers(edit self, list: Set<Address>) {
 }
 
 // Returns false if the address wasn't suspended.
-pub fn State.lift_suspension(edit self, address: Address) -> Bool {
+pub fn State.lift_suspension(
+  edit self,
+  address: Address,
+  now: Moment,
+  by: Str,
+  note: Text?,
+) -> Bool {
   claim result == (old self).is_suspended(address) and not @is_suspended(address)
 
   // Everyone else's suspension, the list and the reports are as they were.
@@ -156,10 +162,23 @@ pub fn State.lift_suspension(edit self, address: Address) -> Bool {
     if other != address { @suspensions.row(other) == (old @suspensions).row(other) }
   }
 
-  claim identical(self, State { ..old self, suspensions: @suspensions })
+  claim identical(self, State { ..old self, suspensions: @suspensions, history: @history })
 
-  if not @suspensions.has(address) { return false }
+  ended = @suspensions.get(address) else return false
   @suspensions.remove(address)
+  @history.add(Event {
+    at: now,
+    outcome: :lifted,
+    address,
+    original: none,
+    action: none,
+    status: ended.entry.status,
+    diagnostic: ended.entry.diagnostic,
+    report_id: ended.report_id,
+    by,
+    note,
+  })
+
   true
 }
 
