@@ -13,6 +13,10 @@ pub table Outcome   | label: Str {
   lifted            | "lifted"
 }
 
+pub fn Outcome.from_label(label: Str) -> Outcome? {
+  Outcome.all.first_where(outcome => outcome.label == label)
+}
+
 // A lift has the status, diagnostic and report of the suspension that it ended, and no action.
 pub data Event {
   at: Moment,
@@ -40,9 +44,27 @@ pub fn Event.of_entry(entry: Entry, outcome: Outcome, report_id: Str, at: Moment
   }
 }
 
+// Each choice of filters has an index, so that a page never has to scan for its events.
+pub data EventIndexes {
+  address: store.Index<Address>,
+  outcome: store.Index<Text>,
+  both: store.Index<(Address, Text)>,
+}
+
+pub EventIndexes is store.Indexes<Int, Event> {
+  fn add_keys(edit self, _number: Int, event: Event) {
+    @outcome.add(event.outcome.name)
+    for named in [event.address, event.original] {
+      address = named else continue
+      @address.add(address)
+      @both.add((address, event.outcome.name))
+    }
+  }
+}
+
 // Events are numbered from 0 as they're made, since times can tie or go back.
 pub type History {
-  pub readonly events: store.Table<Int, Event, store.OnDisk> = store.Table(),
+  pub readonly events: store.Table<Int, Event, store.OnDisk, EventIndexes> = store.Table(),
   pub readonly size: Int = 0,
 }
 
@@ -53,4 +75,22 @@ pub fn History.new() -> History { History {} }
 pub fn History.add(edit self, take event: Event) {
   @events.insert(@size, event)
   @size += 1
+}
+
+// The events that name this address and have this outcome, if given, with the last made first.
+pub fn History.page(
+  self,
+  address: Address?,
+  outcome: Outcome?,
+  cursor: Str,
+  limit: Int,
+) -> store.Page<Event> {
+  matches = match (address, outcome) {
+    (none, none) => return @events.all().reversed().page(cursor, limit, (_, event) => event)
+    (some(whom), none) => @events.all_with_key(it => it.address, whom)
+    (none, some(what)) => @events.all_with_key(it => it.outcome, what.name)
+    (some(whom), some(what)) => @events.all_with_key(it => it.both, (whom, what.name))
+  }
+
+  matches.reversed().page(cursor, limit, (_, event) => event)
 }

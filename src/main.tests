@@ -589,6 +589,69 @@ test "an empty note is none" {
   })
 }
 
+fn statuses(query: Str) -> List<Text> { history(query).map(event => event.status) }
+
+test "staff can filter the history by either of an event's addresses, by outcome, or by both" {
+  with_server(() => {
+    _ = put_list(all_three)
+    _ = deliver(seven_entries)
+    expect outcomes("address={alumnus}") == ["forwarded"]
+    expect statuses("address=cy@EXAMPLE.com") == ["4.4.7", "5.7.1"]
+    expect statuses("outcome=not-permanent") == ["4.4.7", "4.4.1"]
+    expect statuses("address={alumnus}&outcome=forwarded&cursor=") == ["5.7.1"]
+
+    [delay] = history("address={ann}&outcome=not-permanent") else panic("Ann has one delay")
+    expect delay.status == "4.4.1" and delay.action == "delayed"
+    for query in ["outcome=lifted", "address=di@example.com", "address=ann@example.co"] {
+      expect pat().get("/history?{query}").body == `{"events":[]}`
+    }
+  })
+}
+
+test "an entry with no address is found by its original recipient" {
+  with_server(() => {
+    _ = deliver(report(["Original-Recipient: rfc822; {ann}\r\n" + entry("di", "failed", "5.1.1")]))
+    [event] = history("address={ann}") else panic("one entry makes one event")
+    expect event.outcome == "no-address" and event.address is none and event.original == ann
+  })
+}
+
+test "a filter that isn't an address or an outcome is refused" {
+  with_server(() => {
+    for query in ["outcome=bounced", "outcome=not_listed", "outcome=", "address=ann", "address="] {
+      expect pat().get("/history?{query}").status() == 400
+    }
+  })
+}
+
+fn numbered_delay(address: Str, number: Int) -> Text {
+  entry(address, "delayed", "4.4.1") + "Diagnostic-Code: smtp; {number}\r\n"
+}
+
+// Each of the 250 numbers has an entry for Ann and one for Bo, and a filter keeps one or both.
+test "events that arrive between pages never make the history skip or repeat one" {
+  with_server(() => {
+    is_only_ann = each(true, false)
+    people: List<Text> = if is_only_ann { [ann] } else { [ann, alumnus] }
+    filter = "{if is_only_ann { "address={ann}" } else { "" }}{each("", "&outcome=not-permanent")}"
+    _ = put_list(all_three)
+    numbers = List.filled_by(250, i => i + 1)
+    _ = deliver(report(numbers.flat_map(n => [numbered_delay(ann, n), numbered_delay(alumnus, n)])))
+
+    expected = numbers.flat_map(n => people.map(person => "{person} smtp; {n}")).reversed()
+    pages = expected.chunks(100).list()
+    var cursor = ""
+    for i, lines in pages {
+      page = pat().get("/history?{filter}&cursor={cursor}")
+      expect events_in(page).map(event => "{event.address else ""} {event.diagnostic else ""}")
+        == lines
+      expect page.body.contains(`"next"`) == (i < pages.size - 1)
+      if i < pages.size - 1 { cursor = page.text_at("next") }
+      _ = deliver(report([numbered_delay(ann, 1_000 + i)]))
+    }
+  })
+}
+
 // ## The subscriber list
 
 test "a new list replaces the old one, and survives a power failure" {
@@ -692,7 +755,10 @@ test "every route needs a staff token" {
       expect stranger.put("/subscribers", "", :text).status() == 401
       expect stranger.delete("/suspensions/{ann}").status() == 401
       expect stranger.delete("/suspensions?address={ann}").status() == 401
-      for path in ["/mailing-list", "/suspensions", "/reports", "/reports/1", "/history"] {
+      for path in [
+        "/mailing-list", "/suspensions", "/reports", "/reports/1", "/history",
+        "/history?address=ann",
+      ] {
         expect stranger.get(path).status() == 401
       }
     }

@@ -4,7 +4,7 @@ import json { Json }
 import server/http { Request, Response, SignedIn }
 import server/verbs { Verbs }
 import ./address { Address }
-import ./history { Event }
+import ./history { Event, Outcome }
 import ./state { database, Report, Suspension }
 import ./subscriber_list
 
@@ -186,12 +186,24 @@ fn event_view(event: Event) -> EventView {
   }
 }
 
-// The last that was made comes first.
-fn list_events(_: SignedIn<Text>, request: Request, paging: Paging) -> EventPage {
+data EventSearch { address: Text?, outcome: Text?, cursor: Text = "" }
+
+// An empty filter is refused, so that everyone's events can't pass for one subscriber's.
+EventSearch is http.Query { null_is_none = false }
+
+fn list_events(_: SignedIn<Text>, request: Request, search: EventSearch) -> EventPage {
+  address = search.address.map(text => read_address(text))
+  outcome = search.outcome.map(text => read_outcome(text))
   database.read(request, state => {
-    page = state.history.events.all()
-      .reversed()
-      .page(paging.cursor, page_size, (_, event) => event_view(event))
-    EventPage { events: page.items, next: page.next }
+    page = state.history.page(address, outcome, search.cursor, page_size)
+    EventPage { events: page.items.map(event => event_view(event)), next: page.next }
   })
+}
+
+fn read_address(text: Str) -> Address {
+  Address.parse(text) else fail error.bad_request("address isn't an e-mail address")
+}
+
+fn read_outcome(text: Str) -> Outcome {
+  Outcome.from_label(text) else fail error.bad_request("outcome isn't one that an event can have")
 }
