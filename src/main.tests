@@ -652,6 +652,39 @@ test "events that arrive between pages never make the history skip or repeat one
   })
 }
 
+// ## Standing
+
+fn standing(address: Str) -> Reply { pat().get("/standing?address={address.percent_encode()}") }
+
+test "staff can see where an address stands, whether it's listed, suspended or unknown" {
+  with_server(() => {
+    _ = put_list(all_three)
+    _ = deliver(ann_failed)
+    suspension = pat().get("/suspensions").json_at("suspensions.0")
+    anns =
+      `{"address":"ann@example.com","listed":true,"mailed":false,"suspension":` + "{suspension}}"
+    expect standing(ann).body == anns
+    [first] = history() else panic("one entry makes one event")
+
+    _ = put_list(alumnus)
+    expect standing(ann).body == anns.replace("true", "false")
+    expect standing(alumnus).body == `{"address":"bo@alumni.example","listed":true,"mailed":true}`
+    expect standing("Di@EXAMPLE.com").body
+      == `{"address":"Di@example.com","listed":false,"mailed":false}`
+
+    _ = deliver(report([entry(ann, "failed", "5.1.1") + "X-Attempt: 2\r\n"]))
+    expect outcomes() == ["not-listed", "suspended"] and history()[1] == first
+  })
+}
+
+test "a standing needs an address" {
+  with_server(() => {
+    for query in ["", "?address=", "?address=ann"] {
+      expect pat().get("/standing{query}").status() == 400
+    }
+  })
+}
+
 // ## The subscriber list
 
 test "a new list replaces the old one, and survives a power failure" {
@@ -736,6 +769,19 @@ test "staff can lift the suspension of an address that looks like a path" {
   })
 }
 
+test "whoever can be suspended can be looked up" {
+  with_server(() => {
+    mailed = supply_unusual_addresses()
+    _ = deliver(report(mailed.map(address => entry(address, "failed", "5.1.1"))))
+    for address in mailed {
+      expect standing(address).text_at("address") == address
+      expect standing(address).text_at("suspension.address") == address
+      [event] = history("address={address.percent_encode()}") else panic("each has one event")
+      expect event.address == address
+    }
+  })
+}
+
 test "whoever can be suspended can be put back on the mailing list" {
   with_server(() => {
     mailed = supply_unusual_addresses()
@@ -755,11 +801,13 @@ test "every route needs a staff token" {
       expect stranger.put("/subscribers", "", :text).status() == 401
       expect stranger.delete("/suspensions/{ann}").status() == 401
       expect stranger.delete("/suspensions?address={ann}").status() == 401
-      for path in [
-        "/mailing-list", "/suspensions", "/reports", "/reports/1", "/history",
-        "/history?address=ann",
-      ] {
+      for path in ["/mailing-list", "/suspensions", "/reports", "/reports/1"] {
         expect stranger.get(path).status() == 401
+      }
+
+      for query in ["", "?address=ann", "?address={ann}"] {
+        expect stranger.get("/history{query}").status() == 401
+        expect stranger.get("/standing{query}").status() == 401
       }
     }
   })
@@ -775,7 +823,7 @@ test "without a token, no route tells who is listed or suspended" {
       pat().get("/suspensions")
     })
 
-    worlds.also_get(["/suspensions/{ann}"])
+    worlds.also_get(["/suspensions/{ann}", "/history?address={ann}", "/standing?address={ann}"])
   })
 }
 

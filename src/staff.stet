@@ -5,7 +5,7 @@ import server/http { Request, Response, SignedIn }
 import server/verbs { Verbs }
 import ./address { Address }
 import ./history { Event, Outcome }
-import ./state { database, Report, Suspension }
+import ./state { database, Report, State, Suspension }
 import ./subscriber_list
 
 const max_list_size = 32 << 20  // About a million addresses.
@@ -24,6 +24,7 @@ pub fn add_routes(edit router: http.Router<Text>) {
   router.read("GET /reports", list_reports)
   router.read("GET /reports/:id", download_report)
   router.read("GET /history", list_events)
+  router.read("GET /standing", show_standing)
 }
 
 // A page's `next` is the cursor for the page after it.
@@ -206,4 +207,20 @@ fn read_address(text: Str) -> Address {
 
 fn read_outcome(text: Str) -> Outcome {
   Outcome.from_label(text) else fail error.bad_request("outcome isn't one that an event can have")
+}
+
+// ## Standing
+
+data Lookup is http.Query { address: Text }
+data Standing is Json { address: Text, listed: Bool, mailed: Bool, suspension: SuspensionView? }
+
+fn standing(state: State, address: Address) -> Standing {
+  listed = state.subscribers.has(address)
+  suspension = state.suspensions.get(address).map(row => suspension_view(address, row))
+  Standing { address: address.written(), listed, mailed: listed and suspension is none, suspension }
+}
+
+fn show_standing(_: SignedIn<Text>, request: Request, lookup: Lookup) -> Standing {
+  address = read_address(lookup.address)
+  database.read(request, state => standing(state, address))
 }
