@@ -8,6 +8,7 @@ import server/auth
 import server/config
 import server/http
 import server/listener
+import server/rules
 import server/saved_state
 import server/saved_state_disk
 import ./address { Address }
@@ -34,6 +35,14 @@ fn parse_mailboxes(given: [Text]) -> List<Address> {
   given.map(text => {
     Address.parse(text) else fail cli.invalid("bounce-sink", "--mailbox {text} isn't an address")
   })
+}
+
+// Gives each suspension that an earlier version saved its event. This has to end before either
+// server starts. If it's cut short, the next start carries on from there.
+fn begin_history() {
+  for batch in database.state().unrecorded_suspensions().chunks(10_000) {
+    database.change(rules.no_caller(), (state, _) => state.record_suspensions(batch))
+  }
 }
 
 fn serve_lmtp(address: net.Address, mailboxes: [Address]) {
@@ -69,6 +78,7 @@ fn main() {
   tokens = config.tokens_from_env("STAFF_TOKENS")
   data: Path = options.data?.path() else "data"
   with saved_state.Store = saved_state_disk.open_in(database, data, store_options) {
+    database.upkeep().run(begin_history)
     _ = tasks.all(
       () => serve_lmtp(options.listen, mailboxes),
       () => serve_staff(options.staff, tokens),

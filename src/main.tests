@@ -7,6 +7,7 @@ import server/scenarios {
 }
 import server/two_worlds
 import ./drawn_reports { diagnostic, Fate, Fates, Person, Writer }
+import ./earlier_version
 import ./samples { entry, report, report_of_parts, status_part, without_report_type }
 
 with scenarios
@@ -16,10 +17,20 @@ const sams_token = "another-token-for-the-tests"
 const one = "one@mag.example"
 const two = "two@mag.example"
 
+const server_settings: List<Text> = [
+  "--listen",
+  "127.0.0.1:2424",
+  "--staff",
+  "127.0.0.1:8090",
+  "--mailbox",
+  one,
+  "--mailbox",
+  two,
+  "STAFF_TOKENS=pat:{token},sam:{sams_token}",
+]
+
 fn with_server(scenario: fn()) {
-  addresses = ["--listen", "127.0.0.1:2424", "--staff", "127.0.0.1:8090"]
-  tokens = "STAFF_TOKENS=pat:{token},sam:{sams_token}"
-  scenarios.run(main, settings: addresses + ["--mailbox", one, "--mailbox", two, tokens], scenario)
+  scenarios.run(main, settings: server_settings.map(setting => setting[..]), scenario)
 }
 
 fn pat() -> TestClient {
@@ -682,6 +693,65 @@ test "a standing needs an address" {
     for query in ["", "?address=", "?address=ann"] {
       expect pat().get("/standing{query}").status() == 400
     }
+  })
+}
+
+// ## Data from before there was a history
+
+fn either_version() -> u8 {
+  if Env.args() != ["earlier"] { return main() }
+  earlier_version.save_report() catch _ { return 1 }
+  0
+}
+
+// The server isn't running yet when the scenario begins.
+fn with_old_data(scenario: fn()) {
+  scenarios.run(
+    either_version,
+    autostart: false,
+    settings: server_settings.map(setting => setting[..]),
+    () => {
+      expect run_command("earlier").exit_code == 0
+      scenario()
+    },
+  )
+}
+
+fn old_event(address: Str) -> SeenEvent {
+  SeenEvent {
+    at: standing(address).text_at("suspension.since"),
+    outcome: "suspended",
+    address,
+    action: "failed",
+    status: "5.1.1",
+    report: earlier_version.report_id,
+  }
+}
+
+test "each old suspension shows as one event, which stays after it's lifted" {
+  with_old_data(() => {
+    start([])
+    old_events = [old_event(cy), old_event(ann)]
+    expect history() == old_events and mailing_list() == "{alumnus}\n"
+    start([])
+    expect history() == old_events
+    expect deliver(earlier_version.message) == earlier_version.report_id
+    expect history() == old_events
+
+    expect lift(ann).status() == 204
+    events = history()
+    expect events[0].outcome == "lifted" and events[0].address == ann and events[1..] == old_events
+    start([])
+    expect history() == events
+  })
+}
+
+test "whatever fails as old data is first opened, each suspension gets just one event" {
+  with_old_data(() => {
+    simulate(() => start([]))
+    power_loss()
+    start([])
+    expect history() == [old_event(cy), old_event(ann)]
   })
 }
 

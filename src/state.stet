@@ -30,6 +30,8 @@ type Digest = [u8; 32]  // The SHA-256 of a message.
 // suspended.
 pub data Suspension { since: Moment, report_id: Text, entry: Entry }
 
+fn Suspension.event(self) -> Event { Event.of_entry(@entry, :suspended, @report_id, @since) }
+
 pub type State {
   pub readonly subscribers: store.Table<Address, Subscriber> = store.Table(),
   pub readonly suspensions: store.Table<Address, Suspension> = store.Table(),
@@ -337,4 +339,23 @@ fn State.outcome_of(self, entry: Entry) -> Outcome {
   if entry.original is not none { return :forwarded }
   if not @subscribers.has(address) { return :not_listed }
   if @suspensions.has(address) { :already_suspended } else { :suspended }
+}
+
+// ## Suspensions from before there was a history
+
+// Those that still need an event, in the order that they get one. Their events come before all
+// others, so the history's size says how many are done. After that every suspension has its own
+// event, so there are never fewer events than suspensions.
+pub fn State.unrecorded_suspensions(self) -> List<Address> {
+  if @history.size >= @suspensions.size() { return [] }
+  var order = @suspensions.all().map(row => (row.value().since, row.key()))
+  order.sort()
+  order[@history.size..].map(((_, address)) => address)
+}
+
+pub fn State.record_suspensions(edit self, addresses: [Address]) {
+  for address in addresses {
+    suspension = @suspensions.get(address) else panic("nothing is lifted until all are recorded")
+    @history.add(suspension.event())
+  }
 }
