@@ -1,4 +1,5 @@
 // What came of each entry in a report, and each lift by staff. Events are only ever added.
+import sha256
 import server/store
 import ./address { Address }
 import ./delivery_status { Action, Entry }
@@ -44,20 +45,28 @@ pub fn Event.of_entry(entry: Entry, outcome: Outcome, report_id: Str, at: Moment
   }
 }
 
+// Four of an event's index keys stand for an address. Whole ones would nearly double what the
+// largest report writes, and the memory that saving it takes. Two addresses may share one.
+type Fingerprint = u64
+
+fn fingerprint(address: Address) -> Fingerprint {
+  sha256.sha256(Text(address)).be64(0) else panic("a digest has 32 bytes")
+}
+
 // Each choice of filters has an index, so that a page never has to scan for its events.
 pub data EventIndexes {
-  address: store.Index<Address>,
+  address: store.Index<Fingerprint>,
   outcome: store.Index<Text>,
-  both: store.Index<(Address, Text)>,
+  both: store.Index<(Fingerprint, Text)>,
 }
 
 pub EventIndexes is store.Indexes<Int, Event> {
   fn add_keys(edit self, _number: Int, event: Event) {
     @outcome.add(event.outcome.name)
     for named in [event.address, event.original] {
-      address = named else continue
-      @address.add(address)
-      @both.add((address, event.outcome.name))
+      key = fingerprint(named else continue)
+      @address.add(key)
+      @both.add((key, event.outcome.name))
     }
   }
 }
@@ -87,10 +96,16 @@ pub fn History.page(
 ) -> store.Page<Event> {
   matches = match (address, outcome) {
     (none, none) => return @events.all().reversed().page(cursor, limit, (_, event) => event)
-    (some(whom), none) => @events.all_with_key(it => it.address, whom)
+    (some(whom), none) => @events.all_with_key(it => it.address, fingerprint(whom))
     (none, some(what)) => @events.all_with_key(it => it.outcome, what.name)
-    (some(whom), some(what)) => @events.all_with_key(it => it.both, (whom, what.name))
+    (some(whom), some(what)) => @events.all_with_key(it => it.both, (fingerprint(whom), what.name))
   }
 
-  matches.reversed().page(cursor, limit, (_, event) => event)
+  matches.reversed().page(cursor, limit, (_, event) => {
+    if address is none or event.address == address or event.original == address {
+      event
+    } else {
+      none
+    }
+  })
 }
