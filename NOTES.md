@@ -38,6 +38,7 @@ None.
 - Each suspension from before there was a history has one `suspended` event, at its `since`. These count as made first, in order of `since`, and then of address as `GET /suspensions` orders them. Old reports make no other events.
 - Staff get each address with its domain in lower case, and with quotes just where RFC 5321 needs them. So `a..b@example.com` and `"a..b"@example.com` are one subscriber, who is written the second way.
 - A list may have 32 MiB, and is refused whole if a line is neither blank nor an address. An empty one removes every subscriber. Bounces wait while it's replaced, which takes several seconds for a million new addresses, and about a minute for the most that fit.
+- Messages of 1 MiB or more are read and saved one at a time, so a smaller one that ends later may be saved first.
 - Bounce mailboxes ignore case, and a report lists each once, in lower case. Any sender is accepted, and not just the empty one.
 - A message may have 1,000 recipients, and one that's given twice is answered twice.
 - Only CRLF ends an LMTP line. A command may have 1,000 bytes, and a bad one doesn't close the connection.

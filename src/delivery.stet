@@ -1,4 +1,5 @@
 // Saves a message that has arrived, and answers for each of its recipients.
+import semaphore
 import server/rules
 import server/saved_state
 import ./session { Envelope }
@@ -6,6 +7,10 @@ import ./state { database, Arrival, State }
 
 pub type Outcome = saved(report_id: Text) | too_large | not_saved
 pub data FinalReply { recipient: Text, outcome: Outcome }
+
+// Reading and saving a report can take over ten times its size in memory, so large ones take turns.
+const large_size = 1 << 20
+pub shared port Turns = semaphore.Semaphore
 
 // A message is none if it was too large to keep.
 pub fn deliver(envelope: Envelope, message: List<u8>?) -> List<FinalReply> {
@@ -27,7 +32,7 @@ pub fn deliver(envelope: Envelope, message: List<u8>?) -> List<FinalReply> {
       and (reply.outcome is :saved(_)) == (saved_state.Database<State>.change<Text> returned _)
   }
 
-  outcome: Outcome = if message is some(bytes) { save(envelope, bytes) } else { :too_large }
+  outcome: Outcome = if message is some(bytes) { save_in_turn(envelope, bytes) } else { :too_large }
   envelope.recipients.map(recipient => FinalReply { recipient, outcome })
 }
 
@@ -39,6 +44,12 @@ spec fn was_received(id: Text, bytes: [u8]) -> Bool {
 
 spec fn was_confirmed(id: Text) -> Bool {
   any saved_state.Database<State>.change<Text>(_, _) returned saved_id { saved_id == id }
+}
+
+// If the wait is canceled, as by a shutdown, the store decides what becomes of the message.
+fn save_in_turn(envelope: Envelope, message: [u8]) -> Outcome {
+  if message.size < large_size { return save(envelope, message) }
+  semaphore.with_permit(Turns, () => save(envelope, message)) catch _ { save(envelope, message) }
 }
 
 // One change saves the report for all of its recipients, and returns once that's on disk.

@@ -2,6 +2,7 @@
 // HTTP for staff.
 import cli
 import net
+import semaphore
 import system
 import tasks
 import server/auth
@@ -12,6 +13,7 @@ import server/rules
 import server/saved_state
 import server/saved_state_disk
 import ./address { Address }
+import ./delivery
 import ./staff
 import ./state { database }
 import ./talk
@@ -77,7 +79,8 @@ fn main() {
   mailboxes = parse_mailboxes(options.mailbox)
   tokens = config.tokens_from_env("STAFF_TOKENS")
   data: Path = options.data?.path() else "data"
-  with saved_state.Store = saved_state_disk.open_in(database, data, store_options) {
+  with saved_state.Store = saved_state_disk.open_in(database, data, store_options),
+      delivery.Turns = semaphore.Semaphore.new(1) {
     database.upkeep().run(begin_history)
     _ = tasks.all(
       () => serve_lmtp(options.listen, mailboxes),

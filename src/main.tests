@@ -1074,6 +1074,42 @@ test "clients that deliver at once get their own replies, and a subscriber is su
   })
 }
 
+fn large_report(address: Str) -> Text {
+  report_of_parts(["\r\n{"x".repeat(1 << 20)}", status_part([entry(address, "failed", "5.1.1")])])
+}
+
+test "large reports take turns, while a small one goes ahead, and each is answered" {
+  with_server(() => {
+    _ = put_list(all_three)
+    messages = [large_report(ann), large_report(alumnus), report([entry(cy, "failed", "5.1.1")])]
+    for i in 0..3 { begin_message("mx-{i}", [one]) }
+    set_disk_fault(:slow(500ms))
+    replies = tasks.map_index(3, i => {
+      wait(100ms * i)
+      codes(send("mx-{i}", "{messages[i]}.\r\n"))
+    })
+
+    expect replies == ["250", "250", "250"]
+    expect history().map(event => event.address else "") == [alumnus, cy, ann]
+  })
+}
+
+test "a shutdown answers for a large report that's waiting for its turn" {
+  with_server(() => {
+    messages = [large_report(ann), large_report(bo)]
+    for i in 0..2 { begin_message("mx-{i}", [one]) }
+    set_disk_fault(:slow(500ms))
+    (replies, _) = tasks.all(
+      () => tasks.map_index(2, i => codes(send("mx-{i}", "{messages[i]}.\r\n"))),
+      () => {
+        wait(100ms)
+        send_sigterm()
+      },
+    )
+    expect replies == ["250 421", "250 421"]
+  })
+}
+
 test "a report that arrives as the list is replaced sees one list or the other" {
   with_server(() => {
     _ = put_list(ann)
