@@ -1,6 +1,7 @@
 // These tests run the real main on a simulated network, disk and clock.
 import json { Json }
 import tasks
+import time
 import server/scenarios {
   anonymous, as_user, checkpoint, close, connect_to, kill, move_clock, power_loss, run_command,
   send_sigterm, set_disk_fault, start, wait, write_bytes, Reply, TestClient,
@@ -8,6 +9,7 @@ import server/scenarios {
 import server/two_worlds
 import ./drawn_reports { diagnostic, Fate, Fates, Person, Writer }
 import ./earlier_version
+import ./history { Outcome }
 import ./samples { entry, report, report_of_parts, status_part, without_report_type }
 
 with scenarios
@@ -933,6 +935,14 @@ type Model {
   listed: List<Person> = [:ann, :bo],
   reasons: Map<Person, Reason> = Map(),
   saved: List<Delivered> = [],
+  history: List<SeenEvent> = [],  // the last made first
+}
+
+fn Model.outcome(self, fate: Fate) -> Text {
+  if fate.action is not :failed or fate.class is not :permanent { return "not-permanent" }
+  if fate.is_for_someone_else() { return "forwarded" }
+  if not @listed.has(fate.person) { return "not-listed" }
+  if @reasons.has(fate.person) { "already-suspended" } else { "suspended" }
 }
 
 // The fates are what a reader should find in the message.
@@ -945,9 +955,19 @@ fn Model.bounce(edit self, message: Str, fates: [Fate]) {
 
   @saved.push(Delivered { id, message })
   for position, fate in fates {
-    if fate.is_for_someone_else() { continue }
-    is_final = fate.action is :failed and fate.class is :permanent
-    if is_final and @listed.has(fate.person) and not @reasons.has(fate.person) {
+    outcome = @outcome(fate)
+    @history.insert(0, SeenEvent {
+      at: last_received(),
+      outcome,
+      address: fate.person.address,
+      original: fate.other_addressee(),
+      action: fate.action.name,
+      status: fate.status(position),
+      diagnostic: diagnostic(position),
+      report: id,
+    })
+
+    if outcome == "suspended" {
       @reasons[fate.person] = Reason {
         status: fate.status(position),
         diagnostic: diagnostic(position),
@@ -955,6 +975,25 @@ fn Model.bounce(edit self, message: Str, fates: [Fate]) {
       }
     }
   }
+}
+
+fn Model.lift(edit self, person: Person) {
+  began = checkpoint().at
+  status = pat().delete("/suspensions/{person.address}").status()
+  expect status == if @reasons.has(person) { 204 } else { 404 }
+  ended = @reasons.swap_remove(person) else return
+
+  at = history()[0].at
+  expect time.parse(at) is some(moment) and began <= moment.ms() <= checkpoint().at
+  @history.insert(0, SeenEvent {
+    at,
+    outcome: "lifted",
+    address: person.address,
+    status: ended.status,
+    diagnostic: ended.diagnostic,
+    report: ended.report,
+    by: "pat",
+  })
 }
 
 fn Model.play(edit self, event: Event) {
@@ -970,10 +1009,7 @@ fn Model.play(edit self, event: Event) {
       @bounce(written(fates, @saved.size), fates)
     }
     :repeat(which) => if not @saved.is_empty() { @bounce(@saved[which % @saved.size].message, []) }
-    :lift(person) => {
-      status = pat().delete("/suspensions/{person.address}").status()
-      expect status == if @reasons.swap_remove(person) is none { 404 } else { 204 }
-    }
+    :lift(person) => @lift(person)
     :power_loss => {
       power_loss()
       start([])
@@ -1002,10 +1038,42 @@ fn Model.expect_staff_to_see_it(self) {
   }
 
   expect pat().get("/reports").int_at("reports.size") == @saved.size
+  expect history() == @history
 }
 
-test "after any events, staff see the list, the reasons and the reports that they should" (
+fn Model.expect_lookups_to_agree(self, person: Person, outcome: Outcome) {
+  address = person.address
+  theirs = @history.filter(event => event.address == address or event.original == address)
+  expect history("address={address}") == theirs
+  expect history("outcome={outcome.label}")
+    == @history.filter(event => event.outcome == outcome.label)
+  expect history("address={address}&outcome={outcome.label}")
+    == theirs.filter(event => event.outcome == outcome.label)
+
+  page = standing(address)
+  expect page.json_at("listed") == "{@listed.has(person)}"
+  expect page.json_at("mailed") == "{mailing_list().lines().has(address)}"
+}
+
+// This uses only what staff are shown, and not the model.
+fn expect_history_to_explain(address: Str) {
+  last = history("address={address}").first_where(event => {
+    event.address == address and event.outcome is "suspended" | "lifted"
+  })
+
+  page = standing(address)
+  expect page.body.contains(`"suspension"`) == (last?.outcome == "suspended")
+  if last is some(event) and event.outcome == "suspended" {
+    expect page.text_at("suspension.since") == event.at
+    expect page.text_at("suspension.status") == event.status
+    expect page.text_at("suspension.report") == event.report
+    if event.diagnostic is some(text) { expect page.text_at("suspension.diagnostic") == text }
+  }
+}
+
+test "after any events, staff see the list, the reasons, the reports and the history that they should" (
   events: Events,
+  outcome: Outcome,
 ) {
   with_server(() => {
     _ = put_list(ann_and_bo)
@@ -1013,6 +1081,11 @@ test "after any events, staff see the list, the reasons and the reports that the
     for event in events {
       model.play(event)
       model.expect_staff_to_see_it()
+    }
+
+    for person in Person.all {
+      model.expect_lookups_to_agree(person, outcome)
+      expect_history_to_explain(person.address)
     }
 
     for saved in model.saved {
@@ -1043,14 +1116,55 @@ test "whatever fails, a confirmed report is kept, and it's saved with its suspen
     start([])
     if pat().get("/reports").json_at("reports") == "[]" {
       expect replies != "250 250" and mailing_list() == ann_and_bo
+      expect history().is_empty()
     } else {
       expect newest_message() == ann_failed and mailing_list() == "{bo}\n"
+      expect outcomes() == ["suspended"]
     }
 
     // The mail system may try again, and that ends the same way whatever happened before.
     close("mx")
     id = deliver(ann_failed)
     expect pat().get("/suspensions").text_at("suspensions.0.report") == id
+    expect outcomes() == ["suspended"]
+    expect_history_to_explain(ann)
+  })
+}
+
+test "whatever fails, a confirmed lift is kept, and it's saved with its event or not at all" {
+  with_server(() => {
+    _ = put_list(ann_and_bo)
+    _ = deliver(ann_failed)
+    reply = simulate(() => lift(ann))
+    power_loss()
+    start([])
+    if reply.end is :status(204) { expect mailing_list() == ann_and_bo }
+    expect_history_to_explain(ann)
+
+    _ = lift(ann)
+    expect outcomes() == ["lifted", "suspended"]
+  })
+}
+
+test "when two lifts race a report, the history has each that happened, in the order that it did" {
+  with_server(() => {
+    _ = put_list(ann_and_bo)
+    _ = deliver(ann_failed)
+    begin_message("mx", [one])
+    (_, pats, sams) = simulate(
+      only: [],
+      () => tasks.all(
+        () => end_message("mx", report([entry(ann, "failed", "5.2.1")])),
+        () => lift(ann).status(),
+        () => sam().delete("/suspensions/{ann}").status(),
+      ),
+    )
+
+    expect outcomes().reversed().join(" ") is "suspended already-suspended lifted"
+      | "suspended lifted suspended" | "suspended lifted suspended lifted"
+    lifters = history("outcome=lifted").filter_map(event => event.by)
+    expect lifters.has("pat") == (pats == 204) and lifters.has("sam") == (sams == 204)
+    expect_history_to_explain(ann)
   })
 }
 
@@ -1071,6 +1185,8 @@ test "clients that deliver at once get their own replies, and a subscriber is su
     page = pat().get("/reports")
     expect page.int_at("reports.0.suspended") + page.int_at("reports.1.suspended") == 1
     expect page.int_at("reports.0.deliveries") + page.int_at("reports.1.deliveries") == 3
+    expect outcomes("address={ann}") == ["already-suspended", "suspended"]
+    expect outcomes("address={bo}") == ["not-permanent"]
   })
 }
 
