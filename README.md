@@ -9,7 +9,7 @@ An LMTP server (RFC 2033) for a magazine's bounced renewal reminders. It saves e
 
 Repeat `--mailbox` for each bounce mailbox. `STAFF_TOKENS` has `name:token` pairs, with commas between them. LMTP has no sign-in and neither port has TLS, so keep both on a network that you trust. SIGTERM stops the server.
 
-Give it at least 512 MiB of memory, or 2 GiB for a list of a million or so. A list that doesn't fit gets 507. The worst 10 MiB message takes about 150 MB to read, and a connection that runs out of memory is dropped with no final reply.
+Give it 768 MiB of memory, or 2 GiB for a list of a million or so. 512 MiB is only enough if the largest reports come one at a time. A list that doesn't fit gets 507. The worst 10 MiB message takes about 150 MB to read or to save, and a connection that runs out of memory is dropped with no final reply.
 
 Supply the list, deliver a bounce as the mail system would, and see the result:
 

@@ -21,14 +21,20 @@ MAX_LIST = 32 << 20
 server = None
 
 
-def start_server():
+def start_server(**settings):
     global server
     server = subprocess.Popen(
         [os.environ["PROGRAM"], "--listen", f"127.0.0.1:{LMTP_PORT}",
          "--staff", f"127.0.0.1:{STAFF_PORT}", "--mailbox", MAILBOX],
-        env={**os.environ, "STAFF_TOKENS": f"pat:{TOKEN}"}, stdout=subprocess.PIPE)
+        env={**os.environ, "STAFF_TOKENS": f"pat:{TOKEN}", **settings}, stdout=subprocess.PIPE)
     for _ in ("LMTP", "HTTP"):
         assert server.stdout.readline(), "the server didn't start"
+
+
+def kill_and_restart(**settings):
+    server.kill()
+    server.wait()
+    start_server(**settings)
 
 
 def staff(path, method="GET", body=None):
@@ -41,6 +47,21 @@ def staff(path, method="GET", body=None):
 
 def newest_report():
     return json.loads(staff("/reports"))["reports"][0]
+
+
+def history_page(query):
+    began = time.monotonic()
+    page = json.loads(staff(f"/history?{query}"))
+    assert time.monotonic() - began < 1, f"{query} was slow"
+    assert len(page["events"]) == 100 or "next" not in page
+    return page
+
+
+def whole_history(query):
+    page = {"next": ""}
+    while "next" in page:
+        page = history_page(f"{query}&cursor={page['next']}")
+        yield from page["events"]
 
 
 # Returns the codes of the final replies. The NOOP would find any reply too many.
@@ -75,10 +96,10 @@ def confirmed_reports_from_many_clients_survive_a_kill():
     with concurrent.futures.ThreadPoolExecutor(10) as pool:
         replies = list(pool.map(lambda n: deliver(report(failure(n)), 2), range(200)))
     assert replies == [[250, 250]] * 200
-    server.kill()
-    server.wait()
-    start_server()
+    kill_and_restart()
     assert staff("/mailing-list") == address(200)
+    assert sorted(event["address"].encode() for event in whole_history("outcome=suspended")) == [
+        address(n).strip() for n in range(200)]
 
 
 def a_post_from_a_web_page_delivers_nothing():
@@ -137,6 +158,23 @@ def the_largest_original_recipient_and_untyped_header_are_read():
     assert staff("/mailing-list") == address(302)
 
 
+# Each entry has two of the longest addresses, and a diagnostic that's the longest once it's read.
+def the_largest_reports_are_saved_together_in_768_mib():
+    def largest(first):
+        return report(b"".join(
+            b"\r\nFinal-Recipient: rfc822; %0241d@mail.example\r\nAction: failed\r\nStatus: 5.1.1\r\n"
+            b"Original-Recipient: rfc822; %0241d@else.example\r\nDiagnostic-Code: %s\r\n"
+            % (n, n, b"\xff" * 400) for n in range(first, first + 10_000)))
+
+    kill_and_restart(STET_MEMORY="768M")
+    with concurrent.futures.ThreadPoolExecutor(4) as pool:
+        replies = list(pool.map(deliver, [largest(n * 10_000) for n in range(4)]))
+    assert replies == [[250]] * 4
+    kill_and_restart()
+    events = whole_history("outcome=forwarded")
+    assert sum(len(event["address"]) == 254 for event in events) == 40_000
+
+
 def the_largest_list_and_report_work():
     addresses = [address(n) for n in range(1000, 1000 + MAX_LIST // 32)]
     staff("/subscribers", "PUT", b"".join(addresses).replace(b"reader", b"former"))
@@ -146,22 +184,28 @@ def the_largest_list_and_report_work():
     assert staff("/mailing-list") == b"".join(addresses[10_000:])
 
 
-try:
-    start_server()
-    for check in (
+def run(*checks):
+    try:
+        start_server()
+        for check in checks:
+            began = time.monotonic()
+            check()
+            print(f"{check.__name__}: {time.monotonic() - began:.1f} s", flush=True)
+        server.terminate()
+        assert server.wait(30) == 0, "the server didn't stop cleanly"
+    finally:
+        if server:
+            server.kill()
+
+
+if __name__ == "__main__":
+    run(
         confirmed_reports_from_many_clients_survive_a_kill,
         a_post_from_a_web_page_delivers_nothing,
         the_largest_message_is_saved_and_a_larger_one_is_refused,
         a_bare_lf_ends_no_line_in_a_message_that_is_skipped,
         large_and_odd_reports_are_answered,
         the_largest_original_recipient_and_untyped_header_are_read,
+        the_largest_reports_are_saved_together_in_768_mib,
         the_largest_list_and_report_work,
-    ):
-        began = time.monotonic()
-        check()
-        print(f"{check.__name__}: {time.monotonic() - began:.1f} s", flush=True)
-    server.terminate()
-    assert server.wait(30) == 0, "the server didn't stop cleanly"
-finally:
-    if server:
-        server.kill()
+    )
