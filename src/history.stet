@@ -74,14 +74,49 @@ pub EventIndexes is store.Indexes<Int, Event> {
 // Events are numbered from 0 as they're made, since times can tie or go back.
 pub type History {
   pub readonly events: store.Table<Int, Event, store.OnDisk, EventIndexes> = store.Table(),
-  pub readonly size: Int = 0,
+  pub readonly size: Size = 0,
 }
 
 pub History is store.Tables
 
 pub fn History.new() -> History { History {} }
 
-pub fn History.add(edit self, take event: Event) {
+pub spec fn History.has_no_gaps(self) -> Bool {
+  every number: Int { (@events.row(number) is not none) == (0 <= number < @size) }
+}
+
+spec fn decides(event: Event, address: Address) -> Bool {
+  event.address == address and event.outcome is :suspended | :lifted
+}
+
+// The last event that suspended this address or lifted its suspension.
+pub spec fn History.last_decision(self, address: Address) -> Event? {
+  @last_decision_before(@size, address)
+}
+
+spec fn History.last_decision_before(self, end: Int, address: Address) -> Event? {
+  if end <= 0 { return none }
+  if @events.row(end - 1) is some(event) and decides(event, address) { return event }
+  @last_decision_before(end - 1, address)
+}
+
+proof fn later_events_do_not_matter(a: History, b: History, end: Int, address: Address) {
+  require every number in 0..end { a.events.row(number) == b.events.row(number) }
+  claim a.last_decision_before(end, address) == b.last_decision_before(end, address)
+
+  if end > 0 { later_events_do_not_matter(a, b, end - 1, address) }
+}
+
+pub fn History.add(edit self, event: Event) {
+  claim @size == old @size + 1 and @events.row(old @size) == event
+  claim (old @events).row(old @size) is none and @events.differs_only_at(old @events, old @size)
+  claim every address: Address {
+    @last_decision(address)
+      == if decides(event, address) { some(event) } else { (old self).last_decision(address) }
+  } by {
+    later_events_do_not_matter(self, old self, old @size, address)
+  }
+
   @events.insert(@size, event)
   @size += 1
 }

@@ -215,6 +215,12 @@ data Lookup is http.Query { address: Text }
 data Standing is Json { address: Text, listed: Bool, mailed: Bool, suspension: SuspensionView? }
 
 fn standing(state: State, address: Address) -> Standing {
+  // It agrees with the list, the mailing list and the suspensions.
+  claim result.listed == (state.subscribers.row(address) is not none)
+  claim result.mailed == state.mailing_list().has(address)
+  claim result.suspension
+    == state.suspensions.row(address).map(row => suspension_view(address, row))
+
   listed = state.subscribers.has(address)
   suspension = state.suspensions.get(address).map(row => suspension_view(address, row))
   Standing { address: address.written(), listed, mailed: listed and suspension is none, suspension }

@@ -30,8 +30,6 @@ type Digest = [u8; 32]  // The SHA-256 of a message.
 // suspended.
 pub data Suspension { since: Moment, report_id: Text, entry: Entry }
 
-fn Suspension.event(self) -> Event { Event.of_entry(@entry, :suspended, @report_id, @since) }
-
 pub type State {
   pub readonly subscribers: store.Table<Address, Subscriber> = store.Table(),
   pub readonly suspensions: store.Table<Address, Suspension> = store.Table(),
@@ -94,9 +92,14 @@ pub State is saved_state.Stored {
         and after.suspensions.all_old_rows(before.suspensions, _ => false))
     tx.guard_rule("only staff change the list or lift a suspension", is_permitted)
 
-    // This one isn't checked as the server runs, since that would mean reading each report again.
+    // These aren't checked as the server runs, since that would mean reading each report again, or
+    // the whole history.
     if not tx.skips_proof {
       proved require if before.has_true_reasons() { after.has_true_reasons() }
+      proved require if before.history.has_no_gaps() { after.history.has_no_gaps() }
+      proved require every address: Address {
+        if before.explains(address) { after.explains(address) }
+      }
     }
   }
 }
@@ -119,6 +122,27 @@ spec fn has_entry(message: [u8], entry: Entry) -> Bool {
 }
 
 pub proof fn new_state_has_true_reasons() { claim State {}.has_true_reasons() }
+
+// An address is suspended exactly when the last event that decided that suspended it, and that
+// event gives the suspension's time, reason and report.
+spec fn State.explains(self, address: Address) -> Bool {
+  last = @history.last_decision(address)
+  suspension = @suspensions.row(address) else return last?.outcome != Outcome.suspended
+  last is some(event)
+    and event.outcome is :suspended
+    and event.at == suspension.since
+    and gives_reason(event, suspension.entry, suspension.report_id)
+}
+
+spec fn gives_reason(event: Event, entry: Entry, report_id: Str) -> Bool {
+  event.status == entry.status
+    and event.diagnostic == entry.diagnostic
+    and event.report_id == report_id
+}
+
+pub proof fn new_state_explains_everyone() {
+  claim State {}.history.has_no_gaps() and every address: Address { State {}.explains(address) }
+}
 
 // ## Subscribers
 
@@ -166,6 +190,22 @@ pub fn State.lift_suspension(
 
   claim identical(self, State { ..old self, suspensions: @suspensions, history: @history })
 
+  // A lift makes one event, about the suspension that it ended, and a refused one makes none.
+  claim if (old @suspensions).row(address) is some(suspension) {
+    @history.size == old @history.size + 1
+      and @history.events.row(old @history.size) is some(event)
+      and event.outcome is :lifted
+      and event.at == now
+      and event.address == address
+      and event.by == by
+      and event.note == note
+      and event.original is none
+      and event.action is none
+      and gives_reason(event, suspension.entry, suspension.report_id)
+  } else {
+    identical(@history, old @history)
+  }
+
   ended = @suspensions.get(address) else return false
   @suspensions.remove(address)
   @history.add(Event {
@@ -206,6 +246,44 @@ spec fn says_nothing_final(reading: Reading, address: Address) -> Bool {
   :entries(entries) = reading else return true
   every entry in entries {
     entry.owner() != address or entry.action is not :failed or entry.status.starts_with("4")
+  }
+}
+
+// What should come of an entry, given the State before its report and the entries before it.
+spec fn State.due_outcome(self, earlier: [Entry], entry: Entry) -> Outcome {
+  if entry.action is not :failed or not entry.status.starts_with("5") { return :not_permanent }
+  address = entry.recipient else return :no_address
+  if entry.original is not none { return :forwarded }
+  if not @is_listed(address) { return :not_listed }
+  if @is_suspended(address) or any other in earlier { is_cause(other, address) } {
+    :already_suspended
+  } else {
+    :suspended
+  }
+}
+
+spec fn shows_entry(event: Event, entry: Entry, report_id: Str, at: Moment) -> Bool {
+  event.at == at
+    and event.address == entry.recipient
+    and event.original == entry.original
+    and event.action == entry.action
+    and gives_reason(event, entry, report_id)
+    and event.by is none
+    and event.note is none
+}
+
+// Since `before`, the history has gained just one event for each entry, in order.
+spec fn State.has_events_for(
+  self,
+  before: State,
+  entries: [Entry],
+  report_id: Str,
+  at: Moment,
+) -> Bool {
+  @history.size == before.history.size + entries.size and every i in 0..entries.size {
+    @history.events.row(before.history.size + i) is some(event)
+      and shows_entry(event, entries[i], report_id, at)
+      and event.outcome == before.due_outcome(entries[..i], entries[i])
   }
 }
 
@@ -272,6 +350,13 @@ pub fn State.receive(edit self, new_id: Str, now: Moment, arrival: Arrival) -> T
     }
   }
 
+  // Only a new, readable report makes events.
+  claim if is_new and arrival.reading is :entries(entries) {
+    @has_events_for(old self, entries, result, now)
+  } else {
+    identical(@history, old @history)
+  }
+
   // Comparing the bytes means that no report is lost even if two have the same digest.
   if @report_ids.get(arrival.digest) is some(id)
       and @messages.get(id) is some(saved)
@@ -319,6 +404,8 @@ fn State.apply_entries(edit self, report_id: Str, now: Moment, entries: [Entry])
         or (@is_listed(address) and any entry in entries { is_cause(entry, address) }))
   }
 
+  claim @has_events_for(old self, entries, report_id, now)
+
   var count = 0
   for entry in entries {
     outcome = @outcome_of(entry)
@@ -354,8 +441,17 @@ pub fn State.unrecorded_suspensions(self) -> List<Address> {
 }
 
 pub fn State.record_suspensions(edit self, addresses: [Address]) {
+  // Each gets one event, after which the history explains it, and nothing else changes.
+  claim @history.size == old @history.size + addresses.size
+  claim every address: Address {
+    if addresses.has(address) or (old self).explains(address) { @explains(address) }
+  }
+
+  claim identical(self, State { ..old self, history: @history })
+
   for address in addresses {
-    suspension = @suspensions.get(address) else panic("nothing is lifted until all are recorded")
-    @history.add(suspension.event())
+    Suspension { since, report_id, entry } =
+      @suspensions.get(address) else panic("nothing is lifted until all are recorded")
+    @history.add(Event { ..Event.of_entry(entry, :suspended, report_id, since), address })
   }
 }

@@ -179,8 +179,13 @@ test "only staff can change the list or lift a suspension" {
     == is_staff
 }
 
-test "an event can't be removed" {
+test "an event can't be removed or rewritten" {
   expect not is_allowed(ann_failed, state => state.history = History())
+  expect not is_allowed(ann_failed, state => {
+    first = state.history.events.get(0) else panic("the report made an event")
+    state.history = History()
+    state.history.add(Event { ..first, outcome: :not_listed })
+  })
 }
 
 test "a report can't be removed or rewritten" {
