@@ -100,21 +100,12 @@ spec fn History.last_decision_before(self, end: Int, address: Address) -> Event?
   @last_decision_before(end - 1, address)
 }
 
-proof fn later_events_do_not_matter(a: History, b: History, end: Int, address: Address) {
-  require every number in 0..end { a.events.row(number) == b.events.row(number) }
-  claim a.last_decision_before(end, address) == b.last_decision_before(end, address)
-
-  if end > 0 { later_events_do_not_matter(a, b, end - 1, address) }
-}
-
 pub fn History.add(edit self, event: Event) {
   claim @size == old @size + 1 and @events.row(old @size) == event
   claim (old @events).row(old @size) is none and @events.differs_only_at(old @events, old @size)
   claim every address: Address {
     @last_decision(address)
       == if decides(event, address) { some(event) } else { (old self).last_decision(address) }
-  } by {
-    later_events_do_not_matter(self, old self, old @size, address)
   }
 
   @events.insert(@size, event)
