@@ -1,5 +1,5 @@
 # Renewal Mail Bounce Sink
-An LMTP server (RFC 2033) for a magazine's bounced renewal reminders. It saves each bounce, answers separately for each bounce mailbox, and reads the delivery report inside (RFC 3464). A subscriber is suspended when their own entry has `Action: failed` and a `Status` that begins with 5. Staff supply the list, and see the suspensions, by HTTP.
+An LMTP server (RFC 2033) for a magazine's bounced renewal reminders. It saves each bounce, answers separately for each bounce mailbox, and reads the delivery report inside (RFC 3464). A subscriber is suspended when their own entry has `Action: failed` and a `Status` that begins with 5. Staff supply the list, and see the suspensions and their history, by HTTP.
 
 ## Running it
     stet build
@@ -18,20 +18,40 @@ Supply the list, deliver a bounce as the mail system would, and see the result:
     python3 -c 'import smtplib; smtplib.LMTP("127.0.0.1", 2424).sendmail("", "bounces@mag.example", open("sample.eml").read())'
     staff /suspensions     # Ann, whose mailbox is gone, and the reason
     staff /mailing-list    # Bo, whose mail was only delayed
+    staff '/history?address=bo@example.com'     # that delay
+    staff '/standing?address=ann@example.com'   # listed, but not mailed, and why
 
 | Route | What it does |
 |-|-|
 | `PUT /subscribers` | Replaces the list with the body, which has one address on each line |
 | `GET /mailing-list` | Lists the subscribers who aren't suspended. **Send reminders to this list**, since that's how a suspension takes effect |
 | `GET /suspensions` | Lists who is suspended and since when, with the status, the diagnostic and the report's id |
-| `DELETE /suspensions/ADDRESS` | Lifts a suspension. Percent-encode the address |
+| `DELETE /suspensions/ADDRESS` | Lifts a suspension. Percent-encode the address. Add `note=TEXT` to the query to say why, in up to 500 bytes |
 | `DELETE /suspensions?address=ADDRESS` | Does the same, and also takes an address that a path can't hold, such as `a/./b@example.com` |
 | `GET /reports` | Lists what has arrived, newest first, with the reason for any that's unreadable |
 | `GET /reports/ID` | Downloads a report's whole message |
+| `GET /history` | Lists an event for each entry in a report and for each lift, the last made first. Filter by `address=ADDRESS`, `outcome=OUTCOME` or both |
+| `GET /standing?address=ADDRESS` | Says whether an address is `listed` and `mailed`, and gives its `suspension` if it has one |
 
-Suspensions and reports come 100 at a time. If a reply has `next`, pass that as `?cursor=` for more.
+Percent-encode an address in a query too, since a bare `+` is read as a space. Suspensions, reports and events come 100 at a time. If a reply has `next`, pass that as `cursor=` for more, with the same filters.
 
 After a message, each accepted recipient gets 250 if it's on disk, 451 if it may not be, or 552 if it's over 10 MiB. An unreadable report is saved and gets 250 too. [NOTES.md](NOTES.md) has the other rules.
+
+## The history
+An entry's event has its report's time (`at`) and id (`report`), its `Final-Recipient` (`address`), any different `Original-Recipient` (`original`), and its `action`, `status` and `diagnostic`. A field with no value is left out. Its `outcome` is the first of these that applies:
+
+| Outcome | Means |
+|-|-|
+| `not-permanent` | The action isn't `failed`, or the status doesn't begin with 5 |
+| `no-address` | The `Final-Recipient` can't be read as an address |
+| `forwarded` | The mail was first addressed to someone else |
+| `not-listed` | The address isn't on the list |
+| `already-suspended` | It was suspended before, perhaps by an earlier entry of this report |
+| `suspended` | This entry suspended it |
+
+A lift's outcome is `lifted`. Its event has `at`, `address`, who did it (`by`), any `note`, and the `status`, `diagnostic` and `report` of the suspension that it ended.
+
+On data from before there was a history, the first start gives each suspension a `suspended` event before it listens, which takes about ten seconds for a million. If that's cut short, as by a full disk, the next start carries on. Old reports make no other events. The earlier version can't open the data afterward, so keep a copy if you may go back.
 
 ## Forwarded reminders
 An entry whose `Original-Recipient` and `Final-Recipient` are different addresses suspends neither. That has two limits:
@@ -50,11 +70,16 @@ The proofs take the store library's word for how it keeps rows, and that a chang
 - A new message suspends exactly the listed subscribers whose own entry is `failed` with a status that begins with 5. If it's unreadable, or only reports good news or temporary trouble for someone, nothing changes for them. The entries are whatever the reader finds in the message's bytes. **That it finds the right ones, and standardizes addresses rightly, is only tested.**
 - An entry whose `Original-Recipient` is read as an address is never anyone else's own entry. Unless it's read as a different one, the entry belongs to its `Final-Recipient`. **Splitting a report into entries and fields, and reading the address in either field, are only tested.**
 - A message that's sent again gets the same id and suspends nobody, unless a different message with the same SHA-256 came before it. No message changes the list or lifts a suspension.
-- The mailing list is exactly the subscribers who aren't suspended. Replacing the list changes nothing else. Lifting a suspension leaves the other suspensions, the list and the reports as they were. The routes that call these are only tested, and so are reading the list that staff supply and writing out its addresses.
+- The mailing list is exactly the subscribers who aren't suspended. Replacing the list changes nothing else. Lifting a suspension leaves the other suspensions, the list and the reports as they were. A standing agrees with the list, the mailing list and the suspensions. The routes that call these are only tested, and so are reading the list that staff supply and writing out its addresses.
 
 **Why they're suspended**
 - No change to the store can suspend someone without their own permanent failure and a saved report, replace a suspension's first reason, remove a report, or alter its message. Those rules are also checked before every save.
 - Starting from an empty store, each suspension's status and diagnostic are those of that subscriber's own entry, as read from the saved bytes of the report that it names. Nothing checks that again for a suspension that an earlier version saved. Staff's view of a suspension has that status, diagnostic and report. Its JSON, the paging and the download are only tested.
+
+**The history**
+- A new readable report adds just one event for each entry, in order, with that entry's fields and the outcome in the table above. An unreadable report, a repeat and a new list add none. A lift adds one, about the suspension that it ended, and a refused lift adds none. That the routes pass on the right name, time and note is only tested.
+- No change to the store can alter or remove an event. That's also checked before every save.
+- Starting from an empty store, an address is suspended exactly when its last `suspended` or `lifted` event is a `suspended` one, and that event has the suspension's time, status, diagnostic and report. The same holds for an older suspension once it has been given its event. **That every older one is given just one, in the right order, is only tested. So are the filters, the paging and the JSON.**
 
 **The replies**
 - After LHLO, any sender can open a transaction, unless one is open. Within one, a recipient is accepted exactly when it's a bounce mailbox and fewer than 1,000 came before it. Any other gets a code of 400 or more. Unless the connection ends first, it's given that answer once, and nothing else, before the next command is read. Reading a command, and matching an address to a mailbox, are only tested.
@@ -69,7 +94,8 @@ A change to the list, or one that lifts a suspension, isn't saved unless a signe
 - **A report with no `report-type`** is read just as it is with `report-type=delivery-status`, whole or damaged.
 - **Addresses that staff are given** are valid by RFC 5321, a bounce for one suspends that subscriber, and that can be lifted.
 - **LMTP's syntax.** Drawn sessions are pipelined and split across reads, and their replies and saved bytes are compared with a plain model's.
-- **The staff's routes** are compared with a plain model over drawn lists, bounces, repeats, lifts and power failures. Without a token, neither they nor the LMTP replies tell who is listed or suspended.
-- **A confirmed report survives** crashes, power failures and disk faults, and clients may deliver at the same time.
+- **The staff's routes** are compared with a plain model over drawn lists, bounces, repeats, lifts and power failures, and that includes the history and standings. Without a token, neither they nor the LMTP replies tell who is listed or suspended.
+- **A confirmed report or lift survives** crashes, power failures and disk faults, with its events there just once. Clients may deliver and lift at the same time.
+- **Data in the layout from before the history opens,** even if that's interrupted by any of those.
 - Reading a report takes at most about 20 times its size in memory, whatever fills its status.
-- test/run.py runs the built server on the largest messages and lists.
+- test/run.py runs the built server on the largest messages and lists. slow/million_events.py, which is run by hand, checks that pages of a million events come within a second.
