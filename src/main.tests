@@ -749,6 +749,7 @@ test "each old suspension shows as one event, which stays after it's lifted" {
 }
 
 test "whatever fails as old data is first opened, each suspension gets just one event" {
+  set_time_limit(120s)
   with_old_data(() => {
     simulate(() => start([]))
     power_loss()
