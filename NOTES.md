@@ -1,19 +1,21 @@
 # Notes
 
 ## Open questions about the spec
-None.
+- **Should staff be able to remove the report behind a suspension that's still in force?** The ticket for `DELETE /reports` makes no exception, but it doesn't set aside rule 5. That report is the only evidence for the suspension: it has the whole diagnostic, and shows whether the bounce was made up. A removal can't be undone, so the report stays for now. The cost is that up to one message for each suspended address stays on the disk, which may be much of it if most bounces suspend someone.
 
 ## Rules that must always hold
 1. My mail is only suspended if I'm on the list, and my own entry in a report says `failed` with a status that begins with 5.
 2. Temporary trouble, an unreadable report or someone else's failure never cuts off my mail.
 3. Each recipient that the server accepted gets exactly one final reply, in the order of acceptance, and a refused one gets none.
-4. Once the server says that a report is saved, that report and its suspensions survive a crash or a power failure.
+4. Once the server says that a report is saved, that report and its suspensions survive a crash or a power failure. Nothing is removed unless staff ask.
 5. Staff can always see why someone is suspended, and nobody else can see or change anything.
 6. An entry whose original recipient is read as someone else's address never cuts off my mail, and is never the reason for a new suspension.
 7. A report with no `report-type` suspends exactly those whom it would suspend with `report-type=delivery-status`.
 8. Data that an earlier version saved still opens, with every suspension and its reason.
 9. The history explains where I stand. I'm suspended exactly when the last `suspended` or `lifted` event whose `address` is mine is a `suspended` one, and it gives my suspension's time, reason and report.
 10. Once a report or a lift is confirmed, its events are there exactly once, even after a crash, and they never change.
+11. A report received at or after the time that staff give is never removed.
+12. Only staff can remove a report, and once a removal is confirmed, a crash doesn't undo it.
 
 ## Other rules
 - A `multipart/report` needs no `report-type`. If it has one, that must be `delivery-status`, so one that's empty, has no `=` or can't be decoded makes the report unreadable.
@@ -27,8 +29,13 @@ None.
 - One permanent failure suspends a subscriber, whatever their other entries in that report say.
 - A report is checked against the list as it is when the report first arrives, and never again. So supply the list before the first bounce.
 - Saved reports aren't read again. So a change in how reports are read neither lifts an old suspension nor makes a new one from an old report, even if its bytes are sent again.
-- Reports are kept forever, with the mail that they enclose, and there's no quota. If the disk fills, no bounce can be saved.
+- Reports are kept, with the mail that they enclose, until staff remove them, and there's no quota. If the disk fills, no bounce can be saved.
+- A report isn't removed, or counted in `removed`, while a suspension names it, even that of an address which has left the list. Once all of those are lifted, the next call can remove it.
+- A removal makes no event and changes none, so an event may name a report that's gone.
+- A removal covers only the reports that were saved when it began, whatever its time. It goes by `received`, which a repeat doesn't move.
+- A removal's time has to fit RFC 3339's grammar, so a space for the `T`, or an offset such as `+01` or `+0100`, gets 400. Every digit of its fraction counts, and a time within a leap second stands for that second's end.
 - A message with the same bytes as a saved one is counted under that report's id, and suspends nobody, so a retry can't undo a lifted suspension.
+- A message with the same SHA-256 as a removed one is still a repeat, so it suspends nobody and makes no events (rule 10). It's saved again, as a report with a new id and `received`, and one delivery.
 - A suspension keeps its first reason, and lasts until staff lift it, even if the address leaves the list and returns.
 - A suspension or an event shows the first 1,000 bytes of the diagnostic. The saved message has all of it.
 - Each entry of a new readable report makes one event, in the entries' order, and so does each lift. An unreadable report, a repeat, a refused lift and a new list make none. Events are kept forever, in the order that they were made, whatever the clock says.
