@@ -30,9 +30,18 @@ type Digest = [u8; 32]  // The SHA-256 of a message.
 // suspended.
 pub data Suspension { since: Moment, report_id: Text, entry: Entry }
 
+pub data SuspensionIndexes { report: store.Index<Text> }
+
+pub SuspensionIndexes is store.Indexes<Address, Suspension> {
+  fn add_keys(edit self, _address: Address, suspension: Suspension) {
+    @report.add(suspension.report_id)
+  }
+}
+
 pub type State {
   pub readonly subscribers: store.Table<Address, Subscriber> = store.Table(),
-  pub readonly suspensions: store.Table<Address, Suspension> = store.Table(),
+  pub readonly suspensions: store.Table<Address, Suspension, store.InMemory, SuspensionIndexes> =
+    store.Table(),
   pub readonly reports: store.Table<Text, Report, store.OnDisk> = store.Table(),
   pub readonly messages: store.Table<Text, Message, store.OnDisk> = store.Table(),
   report_ids: store.Table<Digest, Text, store.OnDisk> = store.Table(),
@@ -72,11 +81,22 @@ pub State is saved_state.Stored {
     kept_report = tx.keeps_rule("a suspension is saved with its report", has_report)
     proved require kept_report
 
-    are_kept = after.messages.all_old_rows(before.messages, _ => false)
-      and after.reports.all_changes(before.reports, (_, _, new_row) => new_row is not none)
-    kept_history =
-      tx.keeps_rule("a report is never removed, and its message never changes", are_kept)
-    proved require kept_history
+    are_whole = after.messages.all_changes(before.messages, (id, old_row, new_row) => {
+      old_row is none or (new_row is none and not after.reports.has(id))
+    })
+      and after.reports.all_changes(before.reports, (id, _, new_row) => {
+        new_row is not none or not after.messages.has(id)
+      })
+
+    kept_whole = tx.keeps_rule("a message never changes, and is removed with its report", are_whole)
+    proved require kept_whole
+
+    has_evidence = after.reports.all_changes(
+      before.reports,
+      (id, _, new_row) => new_row is not none or not after.is_evidence(id),
+    )
+    kept_evidence = tx.keeps_rule("a report stays while a suspension names it", has_evidence)
+    proved require kept_evidence
 
     are_known = after.report_ids.all_old_rows(before.report_ids, _ => false)
     kept_digests = tx.keeps_rule("a saved message is always known by its digest", are_known)
@@ -91,6 +111,9 @@ pub State is saved_state.Stored {
       or (after.subscribers.all_changes(before.subscribers, (_, _, _) => false)
         and after.suspensions.all_old_rows(before.suspensions, _ => false))
     tx.guard_rule("only staff change the list or lift a suspension", is_permitted)
+
+    removes_none = after.reports.all_changes(before.reports, (_, _, new_row) => new_row is not none)
+    tx.guard_rule("only staff remove a report", tx.user_id != "" or removes_none)
 
     // These aren't checked as the server runs, since that would mean reading each report again, or
     // the whole history.
@@ -370,7 +393,7 @@ pub fn State.receive(edit self, new_id: Str, now: Moment, arrival: Arrival) -> T
 }
 
 fn State.count_repeat(edit self, id: Str, envelope: Envelope) {
-  var report = @reports.get(id) else panic("a report is never removed")
+  var report = @reports.get(id) else panic("a message is removed with its report")
   report.deliveries += 1
   report.mailboxes = mailboxes_reached(report.mailboxes + envelope.recipients)
   @reports.put(id, report)
@@ -426,6 +449,31 @@ fn State.outcome_of(self, entry: Entry) -> Outcome {
   if entry.original is not none { return :forwarded }
   if not @subscribers.has(address) { return :not_listed }
   if @suspensions.has(address) { :already_suspended } else { :suspended }
+}
+
+// ## Clearing out reports
+
+// Staff have to be able to see why someone is suspended, so a report stays while that names it.
+fn State.is_evidence(self, id: Str) -> Bool { @suspensions.count_by(it => it.report, id) > 0 }
+
+// `done` is how many of the ids were dealt with, from the first.
+pub data Progress { done: Size, removed: Size }
+
+// Removes those of these reports that were received before the cutoff. A change holds each message
+// that it removes in memory, so this stops once they add up to more than `max_bytes`.
+pub fn State.remove_reports(edit self, ids: [Text], cutoff: Moment, max_bytes: Size) -> Progress {
+  var removed = 0, bytes = 0
+  for i, id in ids {
+    report = @reports.get(id) else continue
+    if report.received >= cutoff or @is_evidence(id) { continue }
+    bytes += @messages.read(id, message => message.bytes.size) else panic("a report has a message")
+    @reports.remove(id)
+    @messages.remove(id)
+    removed += 1
+    if bytes > max_bytes { return Progress { done: i + 1, removed } }
+  }
+
+  Progress { done: ids.size, removed }
 }
 
 // ## Suspensions from before there was a history
