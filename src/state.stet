@@ -98,7 +98,12 @@ pub State is saved_state.Stored {
     kept_evidence = tx.keeps_rule("a report stays while a suspension names it", has_evidence)
     proved require kept_evidence
 
-    are_known = after.report_ids.all_old_rows(before.report_ids, _ => false)
+    // A digest outlasts its report, and only then may it be given to another.
+    are_known = after.report_ids.all_changes(before.report_ids, (_, old_id, new_id) => {
+      id = old_id else return true
+      new_id is not none and not before.messages.has(id)
+    })
+
     kept_digests = tx.keeps_rule("a saved message is always known by its digest", are_known)
     proved require kept_digests
 
@@ -330,16 +335,19 @@ pub fn Arrival.new(envelope: Envelope, message: [u8]) -> Arrival {
 }
 
 // Saves a message, and returns its report's id. A client that misses a reply sends the message
-// again, so one that's already saved is only counted. It mustn't undo a lifted suspension.
+// again, so one that's already saved is only counted, and one that was removed is only saved again.
+// Neither may undo a lifted suspension.
 pub fn State.receive(edit self, new_id: Str, now: Moment, arrival: Arrival) -> Text {
   // New or not, the id names a saved report with just these bytes.
   claim @has_saved(result, arrival.message)
 
-  // A repeat gets the id that it had before, and a new message is known the next time.
+  // A repeat of a saved message gets the id that it had before, and any other is known next time.
   spec earlier_id = (old @report_ids).row(arrival.digest)
-  spec is_new = not (earlier_id is some(id) and (old self).has_message(id, arrival.message))
-  claim if is_new { result == new_id } else { earlier_id == result }
-  claim if earlier_id is none { @report_ids.row(arrival.digest) == result }
+  spec is_saved = earlier_id is some(id) and (old self).has_message(id, arrival.message)
+  spec was_removed = earlier_id is some(id) and (old @messages).row(id) is none
+  spec is_new = not is_saved and not was_removed
+  claim if is_saved { earlier_id == result } else { result == new_id }
+  claim if earlier_id is none or was_removed { @report_ids.row(arrival.digest) == result }
 
   // A new message suspends exactly the subscribers that it should.
   claim every address: Address {
@@ -380,15 +388,20 @@ pub fn State.receive(edit self, new_id: Str, now: Moment, arrival: Arrival) -> T
     identical(@history, old @history)
   }
 
-  // Comparing the bytes means that no report is lost even if two have the same digest.
-  if @report_ids.get(arrival.digest) is some(id)
-      and @messages.get(id) is some(saved)
-      and saved.bytes == arrival.message {
-    @count_repeat(id, arrival.envelope)
-    return id
+  if @report_ids.get(arrival.digest) is some(id) {
+    saved = @messages.get(id) else {
+      @add_report(new_id, now, arrival, is_repeat: true)
+      return new_id
+    }
+
+    // Comparing the bytes means that no report is lost even if two have the same digest.
+    if saved.bytes == arrival.message {
+      @count_repeat(id, arrival.envelope)
+      return id
+    }
   }
 
-  @add_report(new_id, now, arrival)
+  @add_report(new_id, now, arrival, is_repeat: false)
   new_id
 }
 
@@ -399,10 +412,10 @@ fn State.count_repeat(edit self, id: Str, envelope: Envelope) {
   @reports.put(id, report)
 }
 
-fn State.add_report(edit self, id: Str, now: Moment, arrival: Arrival) {
+fn State.add_report(edit self, id: Str, now: Moment, arrival: Arrival, is_repeat: Bool) {
   var problem: Unreadable? = none, suspended = 0
   match arrival.reading {
-    :entries(entries) => suspended = @apply_entries(id, now, entries)
+    :entries(entries) => if not is_repeat { suspended = @apply_entries(id, now, entries) }
     :unreadable(reason) => problem = reason
   }
 
@@ -416,7 +429,7 @@ fn State.add_report(edit self, id: Str, now: Moment, arrival: Arrival) {
   })
 
   @messages.insert(id, Message { bytes: arrival.message })
-  if not @report_ids.has(arrival.digest) { @report_ids.insert(arrival.digest, id) }
+  if is_repeat or not @report_ids.has(arrival.digest) { @report_ids.put(arrival.digest, id) }
 }
 
 // Makes an event of each entry, and returns how many subscribers it suspended.

@@ -147,6 +147,19 @@ test "a report stays until the last suspension that names it is lifted" {
   }
 }
 
+test "a removed report that's sent again is saved, but doesn't undo a lift or repeat its events" {
+  var state = state_with_list()
+  _ = state.receive("r1", Moment.epoch(), Arrival(envelope, ann_failed))
+  expect state.lift_suspension(ann, Moment.epoch(), "pat", none)
+  for (id, next_id) in [("r1", "r2"), ("r2", "r3")] {
+    expect state.remove_reports([id], much_later, max_bytes: 0).removed == 1
+    expect state.receive(next_id, Moment.epoch(), Arrival(envelope, ann_failed)) == next_id
+    expect state.receive("r4", Moment.epoch(), Arrival(envelope, ann_failed)) == next_id
+    expect state.messages.get(next_id) is some(saved) and saved.bytes == ann_failed
+    expect state.mailing_list() == [ann, bo] and state.history.size == 2
+  }
+}
+
 // ## Suspensions from before there was a history
 
 // Those in the map are suspended, at one of two times.
@@ -244,4 +257,5 @@ test "a report can't be partly removed, or rewritten" {
   expect not is_allowed(state => state.messages.remove("r1"))
   expect not is_allowed(state => state.messages.put("r1", Message { bytes: [] }))
   expect not is_allowed(state => state.report_ids.remove(sha256.sha256("hello")))
+  expect not is_allowed(state => state.report_ids.put(sha256.sha256("hello"), "r2"))
 }
