@@ -3,8 +3,9 @@ import json { Json }
 import tasks
 import time
 import server/scenarios {
-  anonymous, as_user, checkpoint, close, connect_to, kill, move_clock, power_loss, run_command,
-  send_sigterm, set_disk_fault, start, wait, write_bytes, Reply, TestClient,
+  anonymous, as_user, checkpoint, close, connect_to, count_files_containing, kill, move_clock,
+  power_loss, run_command, send_sigterm, set_disk_fault, start, wait, write_bytes, Reply,
+  TestClient,
 }
 import server/two_worlds
 import ./drawn_reports { diagnostic, Fate, Fates, Person, Writer }
@@ -698,6 +699,161 @@ test "a standing needs an address" {
   })
 }
 
+// ## Clearing out reports
+
+const far_future = "2100-01-01T00:00:00Z"
+const free_text = "Your mail bounced.\r\n"
+const last_delay = report([entry(bo, "delayed", "4.4.7")])
+
+fn clear_out(before: Str) -> Reply { pat().delete("/reports?before={before.percent_encode()}") }
+
+fn report_ids() -> List<Text> {
+  page = pat().get("/reports")
+  List.filled_by(page.int_at("reports.size"), i => page.text_at("reports.{i}.id"))
+}
+
+data Arrived { id: Text, received: Text }
+
+fn deliver_later(message: Str) -> Arrived {
+  wait(1s)
+  Arrived { id: deliver(message), received: last_received() }
+}
+
+fn deliver_three() -> (Arrived, Arrived, Arrived) {
+  _ = put_list(ann_and_bo)
+  first_delay = report([entry(bo, "delayed", "4.4.1")])
+  (deliver_later(free_text), deliver_later(first_delay), deliver_later(last_delay))
+}
+
+// Sends that many different bounces in free text, on one connection.
+fn deliver_many(count: Int) {
+  begin_message("mx", [one])
+  for i in 0..count {
+    expect codes(send("mx", "{i}\r\n.\r\nMAIL FROM:<>\r\nRCPT TO:<{one}>\r\nDATA\r\n"))
+      == "250 250 250 354"
+  }
+
+  close("mx")
+}
+
+test "staff can remove the reports from before a time, and a crash doesn't bring them back" {
+  with_server(() => {
+    (a, b, c) = deliver_three()
+    only_c = `{"reports":[` + pat().get("/reports").json_at("reports.0") + "]}"
+    events = history()
+    expect clear_out(c.received).body == `{"removed":2}`
+    if each(false, true) {
+      power_loss()
+      start([])
+    }
+
+    expect pat().get("/reports").body == only_c
+    for gone in [a, b] { expect pat().get("/reports/{gone.id}").status() == 404 }
+    expect pat().get("/reports/{c.id}").body == last_delay
+    expect history() == events
+
+    again = clear_out(c.received)
+    expect again.status() == 200 and again.body == `{"removed":0}`
+  })
+}
+
+test "a report that was received at exactly that time stays" {
+  with_server(() => {
+    (a, b, c) = deliver_three()
+    for before in [a.received, "2001-01-01T00:00:00Z"] {
+      expect clear_out(before).int_at("removed") == 0
+    }
+
+    received = time.parse(a.received) else panic("the server wrote it")
+    just_after = each("{received + 1ms}", a.received.replace("Z", "000001+00:00"))
+    expect clear_out(just_after).int_at("removed") == 1
+    expect report_ids() == [c.id, b.id]
+  })
+}
+
+test "a time in the future removes every report, but none that's saved afterward" {
+  with_server(() => {
+    _ = deliver_three()
+    for removed in [3, 0] { expect clear_out(far_future).int_at("removed") == removed }
+    expect pat().get("/reports").body == `{"reports":[]}`
+    id = deliver("Another bounce.\r\n")
+    expect report_ids() == [id]
+    start([])
+    expect report_ids() == [id]
+  })
+}
+
+test "a repeat doesn't make a report any newer" {
+  with_server(() => {
+    (a, b, c) = deliver_three()
+    expect deliver(free_text) == a.id and pat().get("/reports").int_at("reports.2.deliveries") == 2
+    expect clear_out(b.received).int_at("removed") == 1
+    expect report_ids() == [c.id, b.id]
+  })
+}
+
+test "nothing is removed without a time and a token" {
+  with_server(() => {
+    (a, b, c) = deliver_three()
+    for query in ["", "?before=", "?before=2100-01-01", "?before=yesterday"] {
+      expect pat().delete("/reports{query}").status() == 400
+    }
+
+    expect anonymous().delete("/reports?before={far_future}").status() == 401
+    expect report_ids() == [c.id, b.id, a.id]
+  })
+}
+
+test "one call removes more reports than fit on a page, or in a batch" {
+  with_server(() => {
+    _ = deliver_three()
+    deliver_many(250)
+    d = deliver_later("The last bounce.\r\n")
+    expect clear_out(d.received).int_at("removed") == 253
+    expect report_ids() == [d.id] and not pat().get("/reports").body.contains(`"next"`)
+  })
+}
+
+test "an old report is found behind newer ones, and before them if the clock went back" {
+  with_server(() => {
+    (a, b, _) = deliver_three()
+    deliver_many(250)
+    move_clock(-2h)
+    start([])
+    backdated = deliver("The clock went back.\r\n")
+    expect clear_out(b.received).int_at("removed") == 2
+    for id in [a.id, backdated] { expect pat().get("/reports/{id}").status() == 404 }
+  })
+}
+
+test "staff can still see why someone is suspended, and a removed report can't undo their lift" {
+  with_server(() => {
+    _ = deliver_three()
+    id = deliver(ann_failed)
+    suspensions = pat().get("/suspensions").body
+    expect clear_out(far_future).int_at("removed") == 3
+    expect pat().get("/suspensions").body == suspensions
+    expect pat().get("/reports/{id}").body == ann_failed
+
+    expect lift(ann).status() == 204
+    events = history()
+    expect clear_out(far_future).int_at("removed") == 1
+    start([])
+    expect deliver(ann_failed) != id and newest_message() == ann_failed
+    expect mailing_list() == ann_and_bo and history() == events
+  })
+}
+
+test "a removed message leaves the disk within a day" {
+  with_server(() => {
+    (_, b, _) = deliver_three()
+    expect count_files_containing(free_text) > 0
+    expect clear_out(b.received).int_at("removed") == 1
+    wait(24h)
+    expect count_files_containing(free_text) == 0
+  })
+}
+
 // ## Data from before there was a history
 
 fn either_version() -> u8 {
@@ -745,6 +901,19 @@ test "each old suspension shows as one event, which stays after it's lifted" {
     expect events[0].outcome == "lifted" and events[0].address == ann and events[1..] == old_events
     start([])
     expect history() == events
+  })
+}
+
+test "an old report can be removed once its suspensions are lifted" {
+  with_old_data(() => {
+    start([])
+    for (address, removed) in [(ann, 0), (cy, 1)] {
+      expect lift(address).status() == 204
+      expect clear_out(far_future).int_at("removed") == removed
+    }
+
+    _ = deliver(earlier_version.message)
+    expect mailing_list() == all_three
   })
 }
 

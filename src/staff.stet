@@ -4,6 +4,7 @@ import json { Json }
 import server/http { Request, Response, SignedIn }
 import server/verbs { Verbs }
 import ./address { Address }
+import ./cutoff
 import ./history { Event, Outcome }
 import ./state { database, Report, State, Suspension }
 import ./subscriber_list
@@ -17,6 +18,9 @@ pub fn add_routes(edit router: http.Router<Text>) {
     whole_list.write("PUT /subscribers", replace_subscribers)
     whole_list.read("GET /mailing-list", mailing_list)
   })
+
+  patient = http.Options { time_limit: forever, cpu: 1m }
+  router.with(patient, long_work => long_work.write("DELETE /reports", clear_out_reports))
 
   router.read("GET /suspensions", list_suspensions)
   router.write("DELETE /suspensions/:address*", lift_by_path)
@@ -153,6 +157,42 @@ fn list_reports(_: SignedIn<Text>, request: Request, paging: Paging) -> ReportPa
 fn download_report(_: SignedIn<Text>, request: Request, id: Str) -> Response {
   message = database.read(request, state => error.found(state.messages.get(id)))
   http.bytes(200, "message/rfc822", message.bytes).as_attachment("{id}.eml")
+}
+
+// Reports are removed in many small changes, so that bounces don't wait long and memory stays low.
+const max_batch_reports = 200
+const max_batch_bytes = 8 << 20
+
+data Clearing is http.Query { before: Text }
+data Cleared is Json { removed: Int }
+
+// This goes from the newest report to the oldest, so it never meets one that's saved meanwhile.
+fn clear_out_reports(caller: SignedIn<Text>, request: Request, clearing: Clearing) -> Cleared {
+  before =
+    cutoff.parse(clearing.before) else fail error.bad_request("before isn't an RFC 3339 time")
+  var removed = 0, cursor = ""
+  loop {
+    page = database.read(request, state => {
+      state.reports.all().reversed().page(cursor, max_batch_reports, (id, _) => id)
+    })
+
+    removed += remove_in_batches(caller, page.items, before)
+    cursor = page.next else return Cleared { removed }
+  }
+}
+
+fn remove_in_batches(caller: SignedIn<Text>, ids: [Text], before: Moment) -> Int {
+  var done = 0, removed = 0
+  while done < ids.size {
+    progress = database.change(caller, (state, _) => {
+      state.remove_reports(ids[done..], before, max_batch_bytes)
+    })
+
+    done += progress.done
+    removed += progress.removed
+  }
+
+  removed
 }
 
 // ## History
