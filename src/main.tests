@@ -1094,17 +1094,19 @@ type Event =
   | failure(Person)
   | repeat(which: u8)
   | lift(Person)
+  | clear_out(how_many: u8)
   | power_loss
 
 type Events = List<Event> where it.size <= 12
 
 data Reason { status: Text, diagnostic: Text, report: Text }
-data Delivered { id: Text, message: Text }
+data Delivered { id: Text, message: Text, received: Text }
 
 type Model {
   listed: List<Person> = [:ann, :bo],
   reasons: Map<Person, Reason> = Map(),
   saved: List<Delivered> = [],
+  removed: List<Delivered> = [],
   history: List<SeenEvent> = [],  // the last made first
 }
 
@@ -1123,7 +1125,8 @@ fn Model.bounce(edit self, message: Str, fates: [Fate]) {
     return
   }
 
-  @saved.push(Delivered { id, message })
+  @saved.push(Delivered { id, message, received: last_received() })
+  if @removed.any(earlier => earlier.message == message) { return }
   for position, fate in fates {
     outcome = @outcome(fate)
     @history.insert(0, SeenEvent {
@@ -1166,6 +1169,16 @@ fn Model.lift(edit self, person: Person) {
   })
 }
 
+fn Model.clear_out(edit self, before: Str) {
+  due = @saved.filter(saved => {
+    saved.received < before and not @reasons.any((_, reason) => reason.report == saved.id)
+  })
+
+  expect clear_out(before).int_at("removed") == due.size
+  @saved.retain(saved => not due.has(saved))
+  @removed += due
+}
+
 fn Model.play(edit self, event: Event) {
   match event {
     :supply(has_ann, has_bo) => {
@@ -1178,7 +1191,12 @@ fn Model.play(edit self, event: Event) {
       fates = [Fate { person, action: :failed, class: :permanent }]
       @bounce(written(fates, @saved.size), fates)
     }
-    :repeat(which) => if not @saved.is_empty() { @bounce(@saved[which % @saved.size].message, []) }
+    :repeat(which) => {
+      sent = @removed + @saved
+      if not sent.is_empty() { @bounce(sent[which % sent.size].message, []) }
+    }
+    :clear_out(how_many) =>
+      @clear_out(@saved.get(how_many % (@saved.size + 1))?.received else far_future)
     :lift(person) => @lift(person)
     :power_loss => {
       power_loss()
@@ -1207,7 +1225,7 @@ fn Model.expect_staff_to_see_it(self) {
     }
   }
 
-  expect pat().get("/reports").int_at("reports.size") == @saved.size
+  expect report_ids() == @saved.map(saved => saved.id).reversed()
   expect history() == @history
 }
 
@@ -1261,6 +1279,8 @@ test "after any events, staff see the list, the reasons, the reports and the his
     for saved in model.saved {
       expect pat().get("/reports/{saved.id}").body == saved.message
     }
+
+    for gone in model.removed { expect pat().get("/reports/{gone.id}").status() == 404 }
   })
 }
 
@@ -1313,6 +1333,75 @@ test "whatever fails, a confirmed lift is kept, and it's saved with its event or
 
     _ = lift(ann)
     expect outcomes() == ["lifted", "suspended"]
+  })
+}
+
+test "whatever fails, a confirmed removal is kept, and sending it again finishes the job" {
+  set_time_limit(120s)
+  with_server(() => {
+    (a, b, c) = deliver_three()
+    reply = simulate(() => clear_out(c.received))
+    power_loss()
+    start([])
+    left = report_ids()
+    if reply.end is :status(200) { expect reply.int_at("removed") == 2 and left == [c.id] }
+    for id in [a.id, b.id] {
+      expect pat().get("/reports/{id}").status() == if left.has(id) { 200 } else { 404 }
+    }
+
+    expect clear_out(c.received).int_at("removed") == left.size - 1
+    expect report_ids() == [c.id] and newest_message() == last_delay
+  })
+}
+
+test "a removal that's killed between batches is finished by the next call" {
+  with_server(() => {
+    deliver_many(450)
+    set_disk_fault(:slow(1s))
+    _ = tasks.all(
+      () => clear_out(far_future),
+      () => {
+        wait(1.5s)
+        power_loss()
+      },
+    )
+    set_disk_fault(:ok)
+    start([])
+    expect clear_out(far_future).int_at("removed") == 250
+    expect report_ids().is_empty()
+  })
+}
+
+test "a report that's saved during a long removal stays, though the time is in the future" {
+  with_server(() => {
+    deliver_many(450)
+    set_disk_fault(:slow(1s))
+    (reply, id) = tasks.all(() => clear_out(far_future), () => deliver(free_text))
+    expect reply.int_at("removed") == 450 and report_ids() == [id]
+  })
+}
+
+test "when two removals race a repeat, each report is counted once, and the lift stands" {
+  with_server(() => {
+    _ = deliver_three()
+    _ = deliver(ann_failed)
+    _ = lift(ann)
+    events = history()
+    begin_message("mx", [one])
+    first_ids = report_ids()
+    (replies, pats, sams) = simulate(
+      only: [],
+      () => tasks.all(
+        () => send("mx", "{ann_failed}.\r\n"),
+        () => clear_out(far_future).int_at("removed"),
+        () => sam().delete("/reports?before={far_future}").int_at("removed"),
+      ),
+    )
+
+    was_still_saved = replies[0].ends_with(first_ids[0])
+    expect codes(replies) == "250" and not report_ids().any(id => first_ids.has(id))
+    expect pats + sams + report_ids().size == if was_still_saved { 4 } else { 5 }
+    expect mailing_list() == ann_and_bo and history() == events
   })
 }
 
