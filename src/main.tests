@@ -3,9 +3,9 @@ import json { Json }
 import tasks
 import time
 import server/scenarios {
-  anonymous, as_user, checkpoint, close, connect_to, count_files_containing, kill, move_clock,
-  power_loss, run_command, send_sigterm, set_disk_fault, start, wait, write_bytes, Reply,
-  TestClient,
+  anonymous, as_user, checkpoint, close, connect_to, count_files_containing, kill, main_host,
+  move_clock, power_loss, run_command, send_sigterm, set_disk_fault, start, wait, write_bytes,
+  Reply, TestClient,
 }
 import server/two_worlds
 import ./drawn_reports { diagnostic, Fate, Fates, Person, Writer }
@@ -1351,6 +1351,31 @@ test "whatever fails, a confirmed removal is kept, and sending it again finishes
 
     expect clear_out(c.received).int_at("removed") == left.size - 1
     expect report_ids() == [c.id] and newest_message() == last_delay
+  })
+}
+
+test "once the disk is full, staff can clear out reports, and then bounces are saved again" {
+  set_time_limit(120s)
+  with_server(() => {
+    for i in 0..4 { _ = deliver(large_report("{i}@example.com")) }
+    wait(1m)
+    main_host().edit_disk(disk => { disk.free_bytes = 0 })
+    begin_message("mx", [one])
+    expect end_message("mx", large_report(ann)) == ["451 4.3.0 <{one}>"]
+    close("mx")
+
+    expect clear_out(far_future).int_at("removed") == 4
+    wait(5m)
+    _ = deliver(large_report(ann))
+  })
+}
+
+test "a removal isn't confirmed if the disk takes no writes at all" {
+  with_server(() => {
+    (a, b, c) = deliver_three()
+    set_disk_fault(:full)
+    expect clear_out(far_future).status() == 507
+    expect report_ids() == [c.id, b.id, a.id]
   })
 }
 

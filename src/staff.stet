@@ -184,7 +184,8 @@ fn clear_out_reports(caller: SignedIn<Text>, request: Request, clearing: Clearin
 fn remove_in_batches(caller: SignedIn<Text>, ids: [Text], before: Moment) -> Int {
   var done = 0, removed = 0
   while done < ids.size {
-    progress = database.change(caller, (state, _) => {
+    progress = database.change(caller, (state, tx) => {
+      tx.allow_when_full()
       state.remove_reports(ids[done..], before, max_batch_bytes)
     })
 
