@@ -49,6 +49,10 @@ def newest_report():
     return json.loads(staff("/reports"))["reports"][0]
 
 
+def clear_out(before="2100-01-01T00:00:00Z"):
+    return json.loads(staff(f"/reports?before={before}", "DELETE"))["removed"]
+
+
 def history_page(query):
     began = time.monotonic()
     page = json.loads(staff(f"/history?{query}"))
@@ -175,6 +179,18 @@ def the_largest_reports_are_saved_together_in_768_mib():
     assert sum(len(event["address"]) == 254 for event in events) == 40_000
 
 
+# Together these messages are larger than the memory. The reports behind suspensions stay.
+def the_largest_messages_are_cleared_out_in_768_mib():
+    kill_and_restart(STET_MEMORY="768M")
+    clear_out()
+    kept = staff("/reports")
+    for n in range(80):
+        assert deliver((b"%d" % n).ljust(MAX_MESSAGE - 2) + b"\r\n") == [250]
+    assert clear_out() == 80
+    kill_and_restart()
+    assert staff("/reports") == kept
+
+
 def the_largest_list_and_report_work():
     addresses = [address(n) for n in range(1000, 1000 + MAX_LIST // 32)]
     staff("/subscribers", "PUT", b"".join(addresses).replace(b"reader", b"former"))
@@ -207,5 +223,6 @@ if __name__ == "__main__":
         large_and_odd_reports_are_answered,
         the_largest_original_recipient_and_untyped_header_are_read,
         the_largest_reports_are_saved_together_in_768_mib,
+        the_largest_messages_are_cleared_out_in_768_mib,
         the_largest_list_and_report_work,
     )
