@@ -1,5 +1,5 @@
 # Renewal Mail Bounce Sink
-An LMTP server (RFC 2033) for a magazine's bounced renewal reminders. It saves each bounce, answers separately for each bounce mailbox, and reads the delivery report inside (RFC 3464). A subscriber is suspended when their own entry has `Action: failed` and a `Status` that begins with 5. Staff supply the list, and see the suspensions and their history, by HTTP.
+An LMTP server (RFC 2033) for a magazine's bounced renewal reminders. It saves each bounce, answers separately for each bounce mailbox, and reads the delivery report inside (RFC 3464). A subscriber is suspended when their own entry has `Action: failed` and a `Status` that begins with 5. Staff supply the list, see the suspensions and their history, and clear out old reports, by HTTP.
 
 ## Running it
     stet build
@@ -30,6 +30,7 @@ Supply the list, deliver a bounce as the mail system would, and see the result:
 | `DELETE /suspensions?address=ADDRESS` | Does the same, and also takes an address that a path can't hold, such as `a/./b@example.com` |
 | `GET /reports` | Lists what has arrived, newest first, with the reason for any that's unreadable |
 | `GET /reports/ID` | Downloads a report's whole message |
+| `DELETE /reports?before=TIME` | Removes the reports received before that time, unless a suspension still names them |
 | `GET /history` | Lists an event for each entry in a report and for each lift, the last made first. Filter by `address=ADDRESS`, `outcome=OUTCOME` or both |
 | `GET /standing?address=ADDRESS` | Says whether an address is `listed` and `mailed`, and gives its `suspension` if it has one |
 
@@ -53,6 +54,17 @@ A lift's outcome is `lifted`. Its event has `at`, `address`, who did it (`by`), 
 
 On data from before there was a history, the first start gives each suspension a `suspended` event before it listens, which takes about ten seconds for a million. If that's cut short, as by a full disk, the next start carries on. Old reports make no other events. The earlier version can't open the data afterward, so keep a copy if you may go back.
 
+## Clearing out reports
+    staff '/reports?before=2026-01-01T00:00:00Z' -X DELETE    # {"removed":5000}
+
+That removes the reports whose `received` is earlier, with their messages, and says how many. The time is in RFC 3339, with any `+` written as `%2B`, and anything else gets 400. The list, the suspensions and the history don't change, so an event may name a report that's gone.
+
+- **A report stays while a suspension names it,** so that staff can still see why that person is suspended. Once its suspensions are lifted, the next call can remove it.
+- **The disk room comes back in the background,** as the running server merges its files. After a large removal, most of it did so within a minute in our trials. The rest is free within a day, if the server stays up.
+- **It works on a full disk,** by using room that the store holds in reserve. If the disk takes no writes even then, the call gets 507.
+- 100,000 reports of 80 KB take about 40 seconds, within 768 MiB, and bounces are saved meanwhile. A call that fails or is cut short may have removed some, so send it again.
+- If a removed message arrives again, it's saved under a new id, but suspends nobody and makes no events. Its SHA-256 is kept forever for that.
+
 ## Forwarded reminders
 An entry whose `Original-Recipient` and `Final-Recipient` are different addresses suspends neither. That has two limits:
 - **A forward that the report doesn't reveal can't be noticed.** If `Original-Recipient` is missing, or can't be read as an address, the entry counts for its `Final-Recipient`.
@@ -69,11 +81,11 @@ The proofs take the store library's word for how it keeps rows, and that a chang
 **Who is suspended**
 - A new message suspends exactly the listed subscribers whose own entry is `failed` with a status that begins with 5. If it's unreadable, or only reports good news or temporary trouble for someone, nothing changes for them. The entries are whatever the reader finds in the message's bytes. **That it finds the right ones, and standardizes addresses rightly, is only tested.**
 - An entry whose `Original-Recipient` is read as an address is never anyone else's own entry. Unless it's read as a different one, the entry belongs to its `Final-Recipient`. **Splitting a report into entries and fields, and reading the address in either field, are only tested.**
-- A message that's sent again gets the same id and suspends nobody, unless a different message with the same SHA-256 came before it. No message changes the list or lifts a suspension.
+- A message that's sent again suspends nobody, and gets the same id if its report hasn't been removed. Both hold unless a different message with the same SHA-256 came before it. One with the SHA-256 of a removed message isn't counted as new. No message changes the list or lifts a suspension.
 - The mailing list is exactly the subscribers who aren't suspended. Replacing the list changes nothing else. Lifting a suspension leaves the other suspensions, the list and the reports as they were. A standing agrees with the list, the mailing list and the suspensions. The routes that call these are only tested, and so are reading the list that staff supply and writing out its addresses.
 
 **Why they're suspended**
-- No change to the store can suspend someone without their own permanent failure and a saved report, replace a suspension's first reason, remove a report, or alter its message. Those rules are also checked before every save.
+- No change to the store can suspend someone without their own permanent failure and a saved report, replace a suspension's first reason, remove a report that a suspension names, remove a report or its message without the other, or alter a message. Those rules are also checked before every save.
 - Starting from an empty store, each suspension's status and diagnostic are those of that subscriber's own entry, as read from the saved bytes of the report that it names. Nothing checks that again for a suspension that an earlier version saved. Staff's view of a suspension has that status, diagnostic and report. Its JSON, the paging and the download are only tested.
 
 **The history**
@@ -81,21 +93,25 @@ The proofs take the store library's word for how it keeps rows, and that a chang
 - No change to the store can alter or remove an event. That's also checked before every save.
 - Starting from an empty store, an address is suspended exactly when its last `suspended` or `lifted` event is a `suspended` one, and that event has the suspension's time, status, diagnostic and report. The same holds for an older suspension once it has been given its event. **That every older one is given just one, in the right order, is only tested. So are the filters, the paging and the JSON.**
 
+**Clearing out reports**
+- A call works in batches. Of the reports that a batch reaches, it removes exactly those that were received before the time and that no suspension names, with their messages, and counts them rightly. It changes nothing else, so a report received at or after the time is never removed. **Reading the time, and that the route passes it on, reaches every report but those saved meanwhile, and adds up the counts, are only tested.**
+
 **The replies**
 - After LHLO, any sender can open a transaction, unless one is open. Within one, a recipient is accepted exactly when it's a bounce mailbox and fewer than 1,000 came before it. Any other gets a code of 400 or more. Unless the connection ends first, it's given that answer once, and nothing else, before the next command is read. Reading a command, and matching an address to a mailbox, are only tested.
 - A message's recipients are exactly those that were accepted in its transaction. Unless the connection ends first, it's given the 354, then one final reply for each of them, in order, and nothing else in between. That every accepted DATA gets this far is only tested. So is each reply's text after its first digit, including that it's a single line.
 - A final reply is a success exactly when the store has confirmed the change. Its id then names a saved report with just the bytes that were read, whether the message is new or sent again. If the store doesn't confirm, the refusal is a temporary one. **Where a message ends, its size limit and the removal of doubled dots are only tested.**
 
 ## What's checked as it runs
-A change to the list, or one that lifts a suspension, isn't saved unless a signed-in member of staff made it.
+A change to the list, or one that lifts a suspension or removes a report, isn't saved unless a signed-in member of staff made it.
 
 ## What's only tested
 - **Reading a report.** Drawn reports vary field order, case, folding, comments, original recipients and Base64, among enclosed and quoted reports. Each entry has to be read as it was written. With a line lost, moved or copied, nobody may get another's action or status. Damage that leaves a well-formed report can't be noticed, such as a lost `Original-Recipient`, a `Final-Recipient` that's moved into the middle of a folded one, a moved diagnostic, a moved line of Base64, or four lost lines that join halves of two entries and leave no field twice. An enclosed report mustn't be read, even if it shares the outer boundary and either is cut short.
 - **A report with no `report-type`** is read just as it is with `report-type=delivery-status`, whole or damaged.
 - **Addresses that staff are given** are valid by RFC 5321, a bounce for one suspends that subscriber, and that can be lifted.
 - **LMTP's syntax.** Drawn sessions are pipelined and split across reads, and their replies and saved bytes are compared with a plain model's.
-- **The staff's routes** are compared with a plain model over drawn lists, bounces, repeats, lifts and power failures, and that includes the history and standings. Without a token, neither they nor the LMTP replies tell who is listed or suspended.
+- **The staff's routes** are compared with a plain model over drawn lists, bounces, repeats, lifts, removals and power failures, and that includes the history and standings. Without a token, neither they nor the LMTP replies tell who is listed or suspended.
 - **A confirmed report or lift survives** crashes, power failures and disk faults, with its events there just once. Clients may deliver and lift at the same time.
+- **A confirmed removal survives** those too, and the next call finishes one that's cut short. Removals may race each other and new bounces. A full disk, and the day within which a message leaves the files, are only simulated.
 - **Data in the layout from before the history opens,** even if that's interrupted by any of those.
 - Reading a report takes at most about 20 times its size in memory, whatever fills its status.
-- test/run.py runs the built server on the largest messages and lists. slow/million_events.py, which is run by hand, checks that pages of a million events come within a second.
+- test/run.py runs the built server on the largest messages and lists. The scripts in slow/ are run by hand. million_events.py checks that pages of a million events come within a second, and clear_out.py that one call removes 100,000 reports and frees their room.
