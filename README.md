@@ -81,7 +81,8 @@ The proofs take the store library's word for how it keeps rows, and that a chang
 **Who is suspended**
 - A new message suspends exactly the listed subscribers whose own entry is `failed` with a status that begins with 5. If it's unreadable, or only reports good news or temporary trouble for someone, nothing changes for them. The entries are whatever the reader finds in the message's bytes. **That it finds the right ones, and standardizes addresses rightly, is only tested.**
 - An entry whose `Original-Recipient` is read as an address is never anyone else's own entry. Unless it's read as a different one, the entry belongs to its `Final-Recipient`. **Splitting a report into entries and fields, and reading the address in either field, are only tested.**
-- A message that's sent again suspends nobody, and gets the same id if its report hasn't been removed. Both hold unless a different message with the same SHA-256 came before it. One with the SHA-256 of a removed message isn't counted as new. No message changes the list or lifts a suspension.
+- A message that's sent again suspends nobody, even if its report has been removed. If it hasn't, the message gets the same id. Both take it that no two different messages have the same SHA-256.
+- No message changes the list or lifts a suspension.
 - The mailing list is exactly the subscribers who aren't suspended. Replacing the list changes nothing else. Lifting a suspension leaves the other suspensions, the list and the reports as they were. A standing agrees with the list, the mailing list and the suspensions. The routes that call these are only tested, and so are reading the list that staff supply and writing out its addresses.
 
 **Why they're suspended**
@@ -94,12 +95,14 @@ The proofs take the store library's word for how it keeps rows, and that a chang
 - Starting from an empty store, an address is suspended exactly when its last `suspended` or `lifted` event is a `suspended` one, and that event has the suspension's time, status, diagnostic and report. The same holds for an older suspension once it has been given its event. **That every older one is given just one, in the right order, is only tested. So are the filters, the paging and the JSON.**
 
 **Clearing out reports**
-- A call works in batches. Of the reports that a batch reaches, it removes exactly those that were received before the time and that no suspension names, with their messages, and counts them rightly. It changes nothing else, so a report received at or after the time is never removed. **Reading the time, and that the route passes it on, reaches every report but those saved meanwhile, and adds up the counts, are only tested.**
+- A call works in batches. Of the reports that a batch reaches, it removes exactly those that were received before the time and that no suspension names, with their messages, and counts them rightly. It changes nothing else, so it never removes a report whose `received` is at or after the time.
+- **That a report's `received` is when it arrived, and that a repeat doesn't move it, is only tested.**
+- **The call around the batches is only tested:** that it reads the time rightly and passes it on, reaches every report but those saved meanwhile, and adds up the counts. So is getting the disk room back.
 
 **The replies**
-- After LHLO, any sender can open a transaction, unless one is open. Within one, a recipient is accepted exactly when it's a bounce mailbox and fewer than 1,000 came before it. Any other gets a code of 400 or more. Unless the connection ends first, it's given that answer once, and nothing else, before the next command is read. Reading a command, and matching an address to a mailbox, are only tested.
-- A message's recipients are exactly those that were accepted in its transaction. Unless the connection ends first, it's given the 354, then one final reply for each of them, in order, and nothing else in between. That every accepted DATA gets this far is only tested. So is each reply's text after its first digit, including that it's a single line.
-- A final reply is a success exactly when the store has confirmed the change. Its id then names a saved report with just the bytes that were read, whether the message is new or sent again. If the store doesn't confirm, the refusal is a temporary one. **Where a message ends, its size limit and the removal of doubled dots are only tested.**
+- After LHLO, any sender can open a transaction, unless one is open. Within one, a recipient is accepted exactly when it's a bounce mailbox and fewer than 1,000 came before it. Any other gets a code of 400 or more. Unless the connection ends first, the client is sent that answer once, and nothing else, before the next command is read. Reading a command, matching an address to a mailbox, and that a new transaction can begin after a message or RSET, are only tested.
+- A message's recipients are exactly those that were accepted in its transaction. Unless the connection ends first, the client is sent the 354, then one final reply for each of them, in order, and nothing else in between. That the server goes on to read the message after every accepted DATA is only tested.
+- A final reply is a success exactly when the store has confirmed the change. A report is then saved with just the bytes that were read, whether the message is new or sent again. Any refusal is a temporary one, unless the message is too large. **Where a message ends, its size limit and the removal of doubled dots are only tested.** So is a final reply's text after its first digit: that it's one line, and gives the right recipient and id.
 
 ## What's checked as it runs
 A change to the list, or one that lifts a suspension or removes a report, isn't saved unless a signed-in member of staff made it.
