@@ -36,3 +36,38 @@ Each was seen on the built server. Most are deliberate, and in README.md or NOTE
 - **The store.** Failing writes gave 451 and 507, and then it recovered. A second server on the same data, through a link, exited with 3, and a journal that was cut short gave 4.
 
 A disk that's really full, a clock that's set back and an earlier version's data weren't tried.
+
+## 2027-01-06, at d787e84
+This looked where the review above didn't. It found one bug, which needs a disk quota. Nothing confirmed was lost, and nobody was suspended against the rules. The bug above is still open.
+
+### Bug: once a disk quota is used up, clearing out fails or frees nothing, and bounces stay refused
+- **Input.** Limit the data folder to 1,024 MiB in a way that `df` doesn't show, as a user's quota does. Deliver different bounces of 80 KB, each with Ann `delayed` and 60,000 random bytes in Base64. Retry each second after a 451, until none has been saved for 40 s. Then send `DELETE /reports?before=2100-01-01T00:00:00Z`.
+- **The quota was a stand-in.** The built server ran unchanged, with 768 MiB, under a ptrace wrapper. That cut short, or failed with EDQUOT, any write or `fallocate` that would take the folder past the limit, and left `fstatfs` alone. A real quota wasn't tried.
+- **The right answer.** 200, with the reports gone, and then bounces are saved again. That's what the ticket is for, and README.md says that it "works on a full disk, by using room that the store holds in reserve".
+- **What it did.** By the time of the call the reserve, store/room, was gone. Three runs of four stayed stuck, even after a restart:
+
+  | Quota | The call | Afterward |
+  |-|-|-|
+  | 1,024 MiB | 503, and none of 9,583 removed | Every bounce got 451, and every call 503. Another 100 MiB didn't help, but 200 did |
+  | 700 MiB | 500, and 1,880 of 8,680 left | The same, until it had another 50 MiB |
+  | 700 MiB | 200, and all 8,539 removed | The folder stayed full and every bounce was refused, for the four minutes that it was watched |
+  | 400 MiB | 200, and all 2,388 removed | It recovered |
+
+- **An ordinary full disk held.** When the wrapper gave ENOSPC, and `fstatfs` showed the room that was left, all 13 runs recovered. Those had 400 MiB to 2 GiB, and removed all, half or a quarter of the reports.
+
+### For the owner to decide
+1. **A missing data folder silently ends every suspension.** With the folder moved away, the server starts empty, with only a warning in its log. The next list puts suspended Ann back on the mailing list. The default, `data`, depends on where the server is started. The warning says that `DATA_THERE=1` prevents this, but README.md doesn't mention it.
+2. **After a full disk, the room may not come back within a minute.** With every bounce but one removed, an idle server still held 1,005 of 1,024 MiB two minutes later, and another 686 of 700. It came back as new bounces arrived, and one of 1,501 was refused. README.md only promises a day.
+3. **A dead address also keeps getting reminders** after each of these changes to sample.eml. NOTES.md doesn't give the first three, which make it unreadable:
+   - The `Subject` has a second line that isn't indented.
+   - The status part has `Content-Transfer-Encoding: 7-bit`.
+   - A folded diagnostic has an indented line with just a no-break space.
+   - The list and `Original-Recipient` have `Ann@example.com`, and the `Final-Recipient` is in lower case. That counts as `forwarded`, though the list spells her as the reminder did.
+4. **A damaged cursor gets 200 and the first page again,** so a script that mangles one may count people twice, or never end.
+
+### What else was tried, and held
+- **Earlier versions' data,** saved by builds of 2cd14c6 and 35d42d1, with 54,000 suspensions and eight kills during the first start. Each suspension got one event, clearing out kept their reports, and resending an old bounce didn't undo its lift. The old builds then refused the data, and left it usable.
+- **The clock,** as the server saw it, set back 30 s and a day, and forward 400 days and back. Reports and events kept their order, and a removal went by `received`.
+- **LMTP.** Six SIGTERMs among eight busy clients, after which just the confirmed messages were there, byte for byte. Messages within three bytes of 10 MiB, with their ends sent a byte at a time. The five- and ten-minute limits in real time, and 34,000 messages on one connection.
+- **Reports.** Some 120 odd ones, varying the boundary, comments, RFC 2231 parameters, headers and diagnostics. None of the 10 MiB ones took over 1.2 s.
+- **Staff.** Lifting 15 odd addresses by path and by query, odd notes, an `Idempotency-Key` used for two lifts, a list whose upload is cut short, and 500 wrong tokens. With a million subscribers in 768 MiB, nine 10 MB bounces at once were saved and downloaded.
