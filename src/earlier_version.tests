@@ -34,9 +34,10 @@ const cy = Address("cy@example.com")
 
 pub const report_id = "0664634a107f584c84c741672a1d16c6"
 
+// That version took no notice of this Original-Recipient.
 pub const message = report([
   entry(Text(cy), "failed", "5.1.1"),
-  entry(Text(ann), "failed", "5.1.1"),
+  "Original-Recipient: utf-8; {bo}\r\n" + entry(Text(ann), "failed", "5.1.1"),
   entry(Text(bo), "failed", "4.4.7"),
 ])
 

@@ -11,7 +11,9 @@ import server/two_worlds
 import ./drawn_reports { diagnostic, Fate, Fates, Person, Writer }
 import ./earlier_version
 import ./history { Outcome }
-import ./samples { entry, report, report_of_parts, status_part, without_report_type }
+import ./samples {
+  entry, report, report_of_parts, sample_with_original, status_part, without_report_type,
+}
 
 with scenarios
 
@@ -399,6 +401,40 @@ test "one that's the same address, or can't be read, doesn't stop a suspension" 
     original = each(`RFC822;<"ann"@EXAMPLE.com> (Ann)`, "x400; /G=Ann/", "ann")
     expect_report(report([ann_entry(original, "failed", "5.1.1")]), is_readable: true, suspended: 1)
     expect mailing_list() == "{alumnus}\n{cy}\n"
+  })
+}
+
+// Delivers the sample with that Original-Recipient in Ann's entry, and returns the entry's event.
+fn anns_event(original: Str) -> SeenEvent {
+  _ = put_list(ann_and_bo)
+  _ = deliver(sample_with_original(original))
+  [_, event] = history() else panic("two entries make two events")
+  expect event.address == ann
+  event
+}
+
+test "an original recipient is read whatever its type, or with none" {
+  with_server(() => {
+    event = anns_event(each("utf-8; {bo}", "<{bo}>", bo))
+    expect event.outcome == "forwarded" and event.original == bo
+    expect mailing_list() == ann_and_bo
+  })
+}
+
+test "one that has an @ but can't be read is someone else's" {
+  with_server(() => {
+    event =
+      anns_event(each("rfc822; bö@example.com", "rfc822; bo@[192.0.2.1]", "rfc822; {bo} (open"))
+    expect event.outcome == "forwarded" and event.original is none
+    expect mailing_list() == ann_and_bo
+  })
+}
+
+test "one that's Ann in any form, or has no @, leaves the failure hers" {
+  with_server(() => {
+    event = anns_event(each("utf-8; {ann}", "<ann@EXAMPLE.com>", "x400; /G=Ann/", "ann"))
+    expect event.outcome == "suspended" and event.original is none
+    expect mailing_list() == "{bo}\n"
   })
 }
 
@@ -901,6 +937,17 @@ test "each old suspension shows as one event, which stays after it's lifted" {
     expect events[0].outcome == "lifted" and events[0].address == ann and events[1..] == old_events
     start([])
     expect history() == events
+  })
+}
+
+test "an old suspension for someone else's failure stays, and once lifted it doesn't come back" {
+  with_old_data(() => {
+    start([])
+    expect standing(ann).text_at("suspension.status") == "5.1.1"
+    expect history("address={ann}") == [old_event(ann)]
+    expect lift(ann).status() == 204
+    expect deliver(earlier_version.message) == earlier_version.report_id
+    expect mailing_list() == "{ann}\n{alumnus}\n"
   })
 }
 

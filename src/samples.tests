@@ -1,5 +1,14 @@
 // Builds the bounces that tests send.
 
+const sample_file: Str = embed "../sample.eml"
+
+// README.md's example, in which Ann failed with 5.1.1 and Bo is delayed.
+pub const sample = sample_file.replace("\n", "\r\n")
+
+pub fn sample_with_original(original: Str) -> Text {
+  sample.replace("Action: failed", "Original-Recipient: {original}\r\nAction: failed")
+}
+
 pub fn entry(recipient: Str, action: Str, status: Str) -> Text {
   "Final-Recipient: rfc822; {recipient}\r\nAction: {action}\r\nStatus: {status}\r\n"
 }
