@@ -93,6 +93,11 @@ fn read_entry(group: Group) -> Entry fails Unreadable {
       or address_in(group, :original_recipient) == person
   }
 
+  // An original recipient with an @ in it is never passed over.
+  claim if succeeds and result.owner() is some(person) and has_at_sign(group, :original_recipient) {
+    address_in(group, :original_recipient) == person
+  }
+
   // An entry is its final recipient's or nobody's, and is theirs unless it names someone else.
   claim if succeeds {
     result.owner() == address_in(group, :final_recipient)
@@ -129,6 +134,10 @@ fn read_entry(group: Group) -> Entry fails Unreadable {
     diagnostic: group.get(:diagnostic_code)
       .map(text => Text(text.trim().first_bytes(max_diagnostic_size))),
   }
+}
+
+spec fn has_at_sign(group: Group, field: Field) -> Bool {
+  group.get(field) is some(value) and value.has('@')
 }
 
 // It's none if the field is missing or malformed, or doesn't hold one Internet address.

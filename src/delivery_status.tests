@@ -59,6 +59,29 @@ test "an original recipient is kept even if the final one isn't an address" {
   expect entry.original == Address("ann@example.com")
 }
 
+const address_pieces: List<Text> = [
+  "", " ", "\r\n x", "rfc822", "utf-8", ";", "<", ">", "(", ")", "\"", "\\", "ö", "bo",
+  "example.com", "[192.0.2.1]", "bo@example.com",
+]
+
+// None of the pieces spells Ann's name.
+test "whatever surrounds an @ in an original recipient, the entry isn't Ann's unless it names her" (
+  before: [u8],
+  after: [u8],
+) {
+  sides =
+    [before, after].map(side => side.map(i => address_pieces[i % address_pieces.size]).join(""))
+  original = "Original-Recipient:{sides.join("@")}"
+  expect summary("{opening}{ann}{failed}{original}") == ["nobody failed 5.1.1"]
+}
+
+test "an original recipient with no type may have a semicolon in its quotes" {
+  address = `"a;b"@example.com`
+  fields =
+    "Original-Recipient: {each("", "utf-8;")}{address}\r\nFinal-Recipient: rfc822; {address}\r\n"
+  expect summary("{opening}{fields}{failed}") == ["{address} failed 5.1.1"]
+}
+
 test "a missing or misplaced blank line makes the report unreadable" {
   expect parse("{opening}{ann}{delayed}{bo}{failed}") fails :repeated_field
   expect parse("{opening}{ann}\r\n{failed}{bo}") fails :bad_action

@@ -18,22 +18,22 @@ pub table Class | digit: Int {
 }
 
 // What an entry says about whom the mail was first addressed to.
-pub type Origin = unstated | illegible | same_person | sent_to(Person) | namesake
+pub type Origin = unstated | no_address | illegible | same_person | sent_to(Person) | namesake
 
 // What became of the mail that reached one person's mailbox.
 pub data Fate { person: Person, action: Action, class: Class, origin: Origin = :unstated }
 pub type Fates = List<Fate> where 1 <= it.size <= 4
 
-// The address that the mail was first sent to, if that's given and is someone else's.
+// The address that the mail was first sent to, if that can be read and is someone else's.
 pub fn Fate.other_addressee(self) -> Text? {
   match @origin {
-    :unstated | :illegible | :same_person => none
+    :unstated | :no_address | :illegible | :same_person => none
     :sent_to(addressee) => if addressee == @person { none } else { Text(addressee.address) }
     :namesake => "{@person.name.upper_ascii()}@example.com"
   }
 }
 
-pub fn Fate.is_for_someone_else(self) -> Bool { @other_addressee() is not none }
+pub fn Fate.is_for_someone_else(self) -> Bool { @origin is :illegible or @other_addressee() is not none }
 
 // Each entry's status and diagnostic have its position, so that none can pass for its neighbor's.
 pub fn Fate.status(self, position: Int) -> Text { "{@class.digit}.1.{position}" }
@@ -71,13 +71,15 @@ const other_fields: List<Text> = [
   "X-Log:\r\n Final-Recipient: rfc822; bo@example.com\r\n\tAction: failed\r\n Status: 5.9.9",
 ]
 
+const recipients_without_address: List<Text> = ["", "bo", "rfc822; bo", "x400; /G=Bo/", "rfc822; bo ("]
+
 const illegible_recipients: List<Text> = [
-  "",
-  "bo@example.com",
-  "x400; bo@example.com",
-  "rfc822; bo",
   "rfc822; <bo@example.com",
   "rfc822; bo@example.com (",
+  "rfc822; bo@[192.0.2.1]",
+  "utf-8; bö@example.com",
+  "x400; /G=Bo/ (bo@example.com)",
+  "ann@example.com; bo@example.com",
 ]
 
 pub type Writer { rng: random.Rng, may_encode: Bool, may_fold_original: Bool }
@@ -120,7 +122,7 @@ fn Writer.status_part(edit self, fates: [Fate]) -> Text {
 fn Writer.entry(edit self, fate: Fate, position: Int) -> Text {
   action = @in_any_case(fate.action.name)
   var fields: List<Text> = [
-    @recipient("Final-Recipient", fate.person.name),
+    @recipient("Final-Recipient", "rfc822", fate.person.name),
     @field("Action", [action]),
     @field("Status", [fate.status(position)]),
     "{@label("Diagnostic-Code")} {diagnostic(position).replace(" ", @one_of([" ", "\r\n "]))}",
@@ -140,19 +142,21 @@ fn Writer.entry(edit self, fate: Fate, position: Int) -> Text {
 
 fn Writer.original_recipient(edit self, fate: Fate) -> Text? {
   name = "Original-Recipient"
+  address_type = @one_of(["rfc822", "utf-8", "x400", ""])
   match fate.origin {
     :unstated => none
+    :no_address => @label(name) + @one_of(recipients_without_address)
     :illegible => @label(name) + @one_of(illegible_recipients)
-    :same_person => @recipient(name, fate.person.name)
-    :sent_to(addressee) => @recipient(name, addressee.name)
-    :namesake => @recipient(name, fate.person.name.upper_ascii())
+    :same_person => @recipient(name, address_type, fate.person.name)
+    :sent_to(addressee) => @recipient(name, address_type, addressee.name)
+    :namesake => @recipient(name, address_type, fate.person.name.upper_ascii())
   }
 }
 
-fn Writer.recipient(edit self, name: Str, local: Str) -> Text {
+fn Writer.recipient(edit self, name: Str, address_type: Str, local: Str) -> Text {
   address = @one_of(["{local}@example.com", "<{local}@example.com>", "\"{local}\"@Example.COM"])
-  address_type = @in_any_case("rfc822")
-  @field(name, [address_type, ";", address])
+  if address_type.is_empty() { return @field(name, [address]) }
+  @field(name, [@in_any_case(address_type), ";", address])
 }
 
 // Spaces, folds and comments may come before or after any of a field's words.
