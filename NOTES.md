@@ -9,7 +9,7 @@
 3. Each recipient that the server accepted gets exactly one final reply, in the order of acceptance, and a refused one gets none.
 4. Once the server says that a report is saved, that report and its suspensions survive a crash or a power failure. Nothing is removed unless staff ask.
 5. Staff can always see why someone is suspended, and nobody else can see or change anything.
-6. An entry whose original recipient is read as someone else's address never cuts off my mail, and is never the reason for a new suspension.
+6. An entry whose original recipient has an @, and isn't read as my address, never cuts off my mail, and is never the reason for a new suspension.
 7. A report with no `report-type` suspends exactly those whom it would suspend with `report-type=delivery-status`.
 8. Data that an earlier version saved still opens, with every suspension and its reason.
 9. The history explains where I stand. I'm suspended exactly when the last `suspended` or `lifted` event whose `address` is mine is a `suspended` one, and it gives my suspension's time, reason and report.
@@ -22,7 +22,8 @@
 - One malformed entry makes its whole report unreadable, since a misplaced blank line could give one person another's status. So does an entry with two `Original-Recipient` fields, a missing `Reporting-MTA` or closing MIME boundary, a second status part, or having over 10,000 entries.
 - A report is also unreadable if an enclosed report could pass for it: if another report begins before its status part and has no status by then, if its header has two `Content-Type` fields, or if its boundary comes again after the closing one. A report is unreadable too if its status is encoded, as in Base64, and decodes to text with no final line ending, since its last address may be cut short.
 - In a status, a line of only spaces counts as blank, so one inside an entry makes the report unreadable.
-- An entry belongs to its `Final-Recipient`. But if its `Original-Recipient` is a different address, listed or not, it suspends neither, and the report's other entries count as usual. The two fields are read alike, and compared as an address is with the list. An `Original-Recipient` that can't be read as an `rfc822` address is ignored.
+- An entry belongs to its `Final-Recipient`. But if its `Original-Recipient` is a different address, listed or not, it suspends neither, and the report's other entries count as usual. The two are compared as an address is with the list.
+- A `Final-Recipient` needs the type `rfc822`, but an `Original-Recipient` may have any type or none. One that has an @, even in a comment, and still can't be read counts as someone else's. That includes `Ann <ann@example.com>`, and one with an @ in its type. One with no @ is ignored.
 - The part of a subscriber's address before the @ keeps its case, and only the domain ignores it. So the list has to spell each address as the reminders do.
 - Every readable report is believed, though anyone can mail a made-up one. Staff can lift a suspension.
 - Every 5.x.x status counts, including a full mailbox (5.2.2) and a refusal as spam (5.7.1).

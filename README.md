@@ -66,21 +66,23 @@ That removes the reports whose `received` is earlier, with their messages, and s
 - If a removed message arrives again, it's saved under a new id, but suspends nobody and makes no events. Its SHA-256 is kept forever for that.
 
 ## Forwarded reminders
-An entry whose `Original-Recipient` and `Final-Recipient` are different addresses suspends neither. That has two limits:
-- **A forward that the report doesn't reveal can't be noticed.** If `Original-Recipient` is missing, or can't be read as an address, the entry counts for its `Final-Recipient`.
+An entry whose `Original-Recipient` and `Final-Recipient` are different addresses suspends neither. An `Original-Recipient` that has an @ but can't be read counts as a different one, and its event has no `original`. That has two limits:
+- **A forward that the report doesn't reveal can't be noticed.** If `Original-Recipient` is missing, or has no @, the entry counts for its `Final-Recipient`.
 - **Address each reminder to the subscriber,** since those sent through an alias may suspend nobody. Likewise, a subscriber whose mail is forwarded to a dead mailbox may keep getting reminders.
+
+A version that read only `rfc822` original recipients can't open data that this one has saved, so keep a copy if you may go back.
 
 ## What's left out of the standards
 - **LMTP** has LHLO, MAIL, RCPT, DATA, RSET, NOOP, VRFY (always 252) and QUIT, with PIPELINING, ENHANCEDSTATUSCODES, 8BITMIME and SIZE. It leaves out CHUNKING, STARTTLS, AUTH, SMTPUTF8, the DSN parameters, EXPN and HELP. It adds no trace headers, and has no postmaster unless a `--mailbox` names one.
 - **Reports** are read from a `multipart/report` message's own `message/delivery-status` part, whether its `report-type` is `delivery-status` or is left out, and only by `Original-Recipient`, `Final-Recipient`, `Action`, `Status` and `Diagnostic-Code`. Bounces in free text, forwarded reports, a status in uuencode and `message/global-delivery-status` are saved as unreadable.
-- **Addresses** are ASCII, of the type `rfc822`. An entry for any other, or for one that has a domain in square brackets, a backslash, a source route, or a comment in its middle, matches nobody.
+- **Addresses** are ASCII, and a `Final-Recipient` is of the type `rfc822`. An entry for any other, or for one that has a domain in square brackets, a backslash, a source route, or a comment in its middle, matches nobody.
 
 ## What's proved
 The proofs take the store library's word for how it keeps rows, and that a change which it confirms is on disk.
 
 **Who is suspended**
 - A new message suspends exactly the listed subscribers whose own entry is `failed` with a status that begins with 5. If it's unreadable, or only reports good news or temporary trouble for someone, nothing changes for them. The entries are whatever the reader finds in the message's bytes. **That it finds the right ones, and standardizes addresses rightly, is only tested.**
-- An entry whose `Original-Recipient` is read as an address is never anyone else's own entry. Unless it's read as a different one, the entry belongs to its `Final-Recipient`. **Splitting a report into entries and fields, and reading the address in either field, are only tested.**
+- An entry whose `Original-Recipient` has an @, or is read as an address, is only ever the own entry of the address that it's read as. If that field has no @ and no address, or is read as the same address as the `Final-Recipient`, the entry belongs to its `Final-Recipient`. **Splitting a report into entries and fields, and reading the address in either field, are only tested.**
 - A message that's sent again suspends nobody, even if its report has been removed. If it hasn't, the message gets the same id. Both take it that no two different messages have the same SHA-256.
 - No message changes the list or lifts a suspension.
 - The mailing list is exactly the subscribers who aren't suspended. Replacing the list changes nothing else. Lifting a suspension leaves the other suspensions, the list and the reports as they were. A standing agrees with the list, the mailing list and the suspensions. The routes that call these are only tested, and so are reading the list that staff supply and writing out its addresses.

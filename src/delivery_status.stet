@@ -12,16 +12,20 @@ pub type Action = failed | delayed | delivered | relayed | expanded
 
 // What the report says about one recipient.
 pub data Entry {
-  recipient: Address?,        // the Final-Recipient, if it's an Internet address
-  original: Address? = none,  // the Original-Recipient, if it's a different one
+  recipient: Address?,                   // the Final-Recipient, if it's an Internet address
+  original: Address? = none,             // the Original-Recipient, if it's a different one
+  has_illegible_original: Bool = false,  // whether that has an @, and yet can't be read
   action: Action,
   status: Text,
   diagnostic: Text?,
 }
 
+// Whether the mail was first addressed to someone else, who may be unknown.
+pub fn Entry.is_forwarded(self) -> Bool { @original is not none or @has_illegible_original }
+
 // Whose own entry this is. A forwarded copy's fate is nobody's.
 pub fn Entry.owner(self) -> Address? {
-  if @original is none { @recipient } else { none }
+  if @is_forwarded() { none } else { @recipient }
 }
 
 // Both are needed. A sender that gives up retrying reports `failed` with a 4.x.x status, and one
@@ -89,30 +93,32 @@ fn begin_field(edit group: Group, line: Str) -> Position fails Unreadable {
 fn read_entry(group: Group) -> Entry fails Unreadable {
   // The fate of mail that was addressed to one person is never given to another.
   claim if succeeds and result.owner() is some(person) {
-    address_in(group, :original_recipient) is none
-      or address_in(group, :original_recipient) == person
+    original_address(group) is none or original_address(group) == person
   }
 
   // An original recipient with an @ in it is never passed over.
-  claim if succeeds and result.owner() is some(person) and has_at_sign(group, :original_recipient) {
-    address_in(group, :original_recipient) == person
+  claim if succeeds and result.owner() is some(person) and original_has_at_sign(group) {
+    original_address(group) == person
   }
 
   // An entry is its final recipient's or nobody's, and is theirs unless it names someone else.
   claim if succeeds {
-    result.owner() == address_in(group, :final_recipient)
+    result.owner() == final_address(group)
       or (result.owner() is none
-        and address_in(group, :original_recipient) is some(original)
-        and address_in(group, :final_recipient) != original)
+        and if original_address(group) is some(original) {
+          final_address(group) != original
+        } else {
+          original_has_at_sign(group)
+        })
   }
 
   // Both addresses are kept, unless they're the same.
   claim if succeeds {
-    result.recipient == address_in(group, :final_recipient)
-      and if address_in(group, :original_recipient) == result.recipient {
+    result.recipient == final_address(group)
+      and if original_address(group) == result.recipient {
         result.original is none
       } else {
-        result.original == address_in(group, :original_recipient)
+        result.original == original_address(group)
       }
   }
 
@@ -124,11 +130,14 @@ fn read_entry(group: Group) -> Entry fails Unreadable {
   status = bare_value(group, :status) else fail Unreadable.bad_status
   if not is_status_code(status) { fail Unreadable.bad_status }
 
-  reached = address_in(group, :final_recipient)
-  addressee = address_in(group, :original_recipient)
+  reached = final_address(group)
+  addressee = original_address(group)
   Entry {
     recipient: reached,
     original: if addressee == reached { none } else { addressee },
+    has_illegible_original: addressee is none
+      and group.get(:original_recipient) is some(value)
+      and value.has('@'),
     action: Action.from_name(action.lower_ascii()) else fail Unreadable.bad_action,
     status,
     diagnostic: group.get(:diagnostic_code)
@@ -136,20 +145,29 @@ fn read_entry(group: Group) -> Entry fails Unreadable {
   }
 }
 
-spec fn has_at_sign(group: Group, field: Field) -> Bool {
-  group.get(field) is some(value) and value.has('@')
+spec fn original_has_at_sign(group: Group) -> Bool {
+  group.get(:original_recipient) is some(value) and value.has('@')
 }
 
-// It's none if the field is missing or malformed, or doesn't hold one Internet address.
-fn address_in(group: Group, field: Field) -> Address? {
-  value = try bare_value(group, field)
+// It's none if the field is malformed, or doesn't hold one address of the type rfc822.
+fn final_address(group: Group) -> Address? {
+  value = try bare_value(group, :final_recipient)
   (address_type, address) = value.cut(';')
-  internet_address(address_type.trim(), (try address).trim())
+  if not address_type.trim().equals_no_case_ascii("rfc822") { return none }
+  internet_address((try address).trim())
+}
+
+// This may have any type, or none. What has an @ isn't a type, but perhaps another address.
+fn original_address(group: Group) -> Address? {
+  value = try bare_value(group, :original_recipient)
+  if internet_address(value) is some(untyped) { return untyped }
+  (address_type, address) = value.cut(';')
+  if address_type.has('@') { return none }
+  internet_address((try address).trim())
 }
 
 // Angle brackets aren't in the standard, but many mail systems write them.
-fn internet_address(address_type: Str, address: Str) -> Address? {
-  if not address_type.equals_no_case_ascii("rfc822") { return none }
+fn internet_address(address: Str) -> Address? {
   inside = address.strip_prefix("<") else return Address.parse(address)
   Address.parse(try inside.strip_suffix(">"))
 }

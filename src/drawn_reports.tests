@@ -33,7 +33,9 @@ pub fn Fate.other_addressee(self) -> Text? {
   }
 }
 
-pub fn Fate.is_for_someone_else(self) -> Bool { @origin is :illegible or @other_addressee() is not none }
+pub fn Fate.is_for_someone_else(self) -> Bool {
+  @origin is :illegible or @other_addressee() is not none
+}
 
 // Each entry's status and diagnostic have its position, so that none can pass for its neighbor's.
 pub fn Fate.status(self, position: Int) -> Text { "{@class.digit}.1.{position}" }
@@ -71,7 +73,9 @@ const other_fields: List<Text> = [
   "X-Log:\r\n Final-Recipient: rfc822; bo@example.com\r\n\tAction: failed\r\n Status: 5.9.9",
 ]
 
-const recipients_without_address: List<Text> = ["", "bo", "rfc822; bo", "x400; /G=Bo/", "rfc822; bo ("]
+const recipients_without_address: List<Text> = [
+  "", "bo", "rfc822; bo", "x400; /G=Bo/", "rfc822; bo (",
+]
 
 const illegible_recipients: List<Text> = [
   "rfc822; <bo@example.com",

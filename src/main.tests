@@ -396,7 +396,7 @@ test "an original recipient that's another address suspends nobody, though it is
   })
 }
 
-test "one that's the same address, or can't be read, doesn't stop a suspension" {
+test "one that's the same address, or isn't one, doesn't stop a suspension" {
   with_server(() => {
     original = each(`RFC822;<"ann"@EXAMPLE.com> (Ann)`, "x400; /G=Ann/", "ann")
     expect_report(report([ann_entry(original, "failed", "5.1.1")]), is_readable: true, suspended: 1)

@@ -281,7 +281,7 @@ spec fn says_nothing_final(reading: Reading, address: Address) -> Bool {
 spec fn State.due_outcome(self, earlier: [Entry], entry: Entry) -> Outcome {
   if entry.action is not :failed or not entry.status.starts_with("5") { return :not_permanent }
   address = entry.recipient else return :no_address
-  if entry.original is not none { return :forwarded }
+  if entry.original is not none or entry.has_illegible_original { return :forwarded }
   if not @is_listed(address) { return :not_listed }
   if @is_suspended(address) or any other in earlier { is_cause(other, address) } {
     :already_suspended
@@ -459,7 +459,7 @@ fn State.apply_entries(edit self, report_id: Str, now: Moment, entries: [Entry])
 fn State.outcome_of(self, entry: Entry) -> Outcome {
   if not entry.is_permanent_failure() { return :not_permanent }
   address = entry.recipient else return :no_address
-  if entry.original is not none { return :forwarded }
+  if entry.is_forwarded() { return :forwarded }
   if not @subscribers.has(address) { return :not_listed }
   if @suspensions.has(address) { :already_suspended } else { :suspended }
 }

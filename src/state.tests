@@ -211,6 +211,7 @@ test "a suspension needs a subscriber's own permanent failure, and a saved repor
   expect not may_suspend(bo, failure)
   expect not may_suspend(stranger, Entry { ..failure, recipient: stranger })
   expect not may_suspend(ann, Entry { ..failure, original: bo })
+  expect not may_suspend(ann, Entry { ..failure, has_illegible_original: true })
   expect not may_suspend(ann, Entry { ..failure, action: :delayed })
   expect not may_suspend(ann, Entry { ..failure, status: "4.5.5" })
   expect not may_suspend(ann, failure, "r2")

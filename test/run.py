@@ -155,8 +155,10 @@ def large_and_odd_reports_are_answered():
 def the_largest_original_recipient_and_untyped_header_are_read():
     staff("/subscribers", "PUT", address(300) + address(301) + address(302))
     forwarded = failure(302, b"Original-Recipient: rfc822; %s\r\n" % address(300).strip())
-    illegible = b"Original-Recipient: rfc822; a@%s\r\n" % (b"\xff" * (MAX_MESSAGE - 1000))
-    assert deliver(report(forwarded + failure(300, illegible))) == [250]
+    ignored = b"Original-Recipient: rfc822; a%s\r\n" % (b"\xff" * (MAX_MESSAGE - 1000))
+    assert deliver(report(forwarded + failure(300, ignored))) == [250]
+    assert deliver(report(failure(302, ignored.replace(b"; a", b"; a@")))) == [250]
+    assert "unreadable" not in newest_report()
     parameters = b";" * (MAX_HEADER - 1000)
     assert deliver(report(failure(301)).replace(b"report-type=delivery-status", parameters)) == [250]
     assert staff("/mailing-list") == address(302)
