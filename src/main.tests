@@ -12,7 +12,7 @@ import ./drawn_reports { diagnostic, Fate, Fates, Person, Writer }
 import ./earlier_version
 import ./history { Outcome }
 import ./samples {
-  entry, report, report_of_parts, sample_with_original, status_part, without_report_type,
+  entry, report, report_of_parts, sample, sample_with_original, status_part, without_report_type,
 }
 
 with scenarios
@@ -1000,6 +1000,49 @@ test "a list with a bad line changes nothing" {
     expect reply.status() == 400
     expect reply.text_at("error") == "line 2 isn't an e-mail address"
     expect mailing_list() == ""
+  })
+}
+
+// ## Mistyped queries
+
+// Makes a call such as "GET /history". A PUT supplies a list of just Cy.
+fn call(client: TestClient, line: Str) -> Reply {
+  match line.cut(' ') {
+    ("GET", some(target)) => client.get(target)
+    ("PUT", some(target)) => client.put(target, cy, :text)
+    ("DELETE", some(target)) => client.delete(target)
+    else => panic("no route has that method")
+  }
+}
+
+fn all_that_staff_see() -> List<Text> {
+  ["/reports", "/history", "/suspensions", "/mailing-list", "/standing?address={ann}"].map(
+    path => pat().get(path).body
+  )
+}
+
+test "a call with a parameter that its route doesn't take is refused, and changes nothing" {
+  with_server(() => {
+    _ = put_list(ann_and_bo)
+    for message in [sample, free_text] { _ = deliver(message) }
+    before = all_that_staff_see()
+    mistakes: List<(Text, Text)> = [
+      ("DELETE /reports?before={far_future}&dry=1", "dry"),
+      ("DELETE /suspensions/{ann}?notes=why", "notes"),
+      ("GET /history?adress={bo}", "adress"),
+      ("GET /mailing-list?limit=1", "limit"),
+      ("PUT /subscribers?append=1", "append"),
+      ("DELETE /reports?befor={far_future}", "befor"),
+    ]
+
+    for (line, name) in mistakes {
+      reply = call(pat(), line)
+      expect reply.status() == 400 and reply.text_at("error") == "unknown query parameter: {name}"
+      expect call(anonymous(), line).status() == 401
+    }
+
+    expect all_that_staff_see() == before
+    expect clear_out(far_future).body == `{"removed":1}`
   })
 }
 
