@@ -1046,6 +1046,60 @@ test "a call with a parameter that its route doesn't take is refused, and change
   })
 }
 
+// A sound call of each route, with every parameter that README.md gives it.
+fn sound_calls(report_id: Str) -> List<(Text, List<Text>)> {
+  [
+    ("GET /mailing-list", []),
+    ("GET /suspensions", ["cursor="]),
+    ("GET /reports", ["cursor="]),
+    ("GET /reports/{report_id}", []),
+    ("GET /history", ["address={ann}", "outcome=suspended", "cursor="]),
+    ("GET /standing", ["address={ann}"]),
+    ("DELETE /suspensions/{ann}", ["note=why"]),
+    ("DELETE /suspensions", ["address={bo}", "note=why"]),
+    ("DELETE /reports", ["before={far_future}"]),
+    ("PUT /subscribers", []),
+  ]
+}
+
+test "every route takes its own parameters, and refuses any other, wherever it comes" (
+  drawn_name: Text,
+  position: u8,
+  has_value: Bool,
+) {
+  with_server(() => {
+    _ = put_list(ann_and_bo)
+    _ = deliver(free_text)
+    calls = sound_calls(deliver(report([ann, bo].map(whom => entry(whom, "failed", "5.1.1")))))
+    before = all_that_staff_see()
+    for (route, own) in calls {
+      for name in [
+        Text("address"),
+        "before",
+        "cursor",
+        "note",
+        "outcome",
+        "Note",
+        "x{drawn_name}",
+      ] {
+        if own.any(pair => pair.starts_with("{name}=")) { continue }
+        var pairs = copy own
+        pairs.insert(
+          position % (own.size + 1),
+          name.percent_encode() + if has_value { "=1" } else { "" },
+        )
+        reply = call(pat(), "{route}?{pairs.join("&")}")
+        expect reply.status() == 400 and reply.text_at("error") == "unknown query parameter: {name}"
+      }
+
+      expect call(anonymous(), "{route}?dry=1").status() == 401
+    }
+
+    expect all_that_staff_see() == before
+    for (route, own) in calls { expect call(pat(), "{route}?{own.join("&")}").status() < 300 }
+  })
+}
+
 // ## Unusual addresses
 
 fn all_texts(size: Int, pieces: [Str]) -> List<Text> {
