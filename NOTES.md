@@ -16,6 +16,7 @@
 10. Once a report or a lift is confirmed, its events are there exactly once, even after a crash, and they never change.
 11. A report received at or after the time that staff give is never removed.
 12. Only staff can remove a report, and once a removal is confirmed, a crash doesn't undo it.
+13. A call that gets 400 changes nothing.
 
 ## Other rules
 - A `multipart/report` needs no `report-type`. If it has one, that must be `delivery-status`, so one that's empty, has no `=` or can't be decoded makes the report unreadable.

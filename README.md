@@ -34,7 +34,7 @@ Supply the list, deliver a bounce as the mail system would, and see the result:
 | `GET /history` | Lists an event for each entry in a report and for each lift, the last made first. Filter by `address=ADDRESS`, `outcome=OUTCOME` or both |
 | `GET /standing?address=ADDRESS` | Says whether an address is `listed` and `mailed`, and gives its `suspension` if it has one |
 
-Percent-encode an address in a query too, since a bare `+` is read as a space. Suspensions, reports and events come 100 at a time. If a reply has `next`, pass that as `cursor=` for more, with the same filters.
+Percent-encode an address in a query too, since a bare `+` is read as a space. Suspensions, reports and events come 100 at a time. If a reply has `next`, pass that as `cursor=` for more, with the same filters. A query parameter that a route doesn't take gets 400, with an error that names it, and the call changes nothing.
 
 After a message, each accepted recipient gets 250 if it's on disk, 451 if it may not be, or 552 if it's over 10 MiB. An unreadable report is saved and gets 250 too. [NOTES.md](NOTES.md) has the other rules.
 
@@ -115,6 +115,7 @@ A change to the list, or one that lifts a suspension or removes a report, isn't 
 - **Addresses that staff are given** are valid by RFC 5321, a bounce for one suspends that subscriber, and that can be lifted.
 - **LMTP's syntax.** Drawn sessions are pipelined and split across reads, and their replies and saved bytes are compared with a plain model's.
 - **The staff's routes** are compared with a plain model over drawn lists, bounces, repeats, lifts, removals and power failures, and that includes the history and standings. Without a token, neither they nor the LMTP replies tell who is listed or suspended.
+- **A call that gets 400 changes nothing.** Each route is tried with the others' parameters and with drawn ones.
 - **A confirmed report or lift survives** crashes, power failures and disk faults, with its events there just once. Clients may deliver and lift at the same time.
 - **A confirmed removal survives** those too, and the next call finishes one that's cut short. Removals may race each other and new bounces. A full disk, and the day within which a message leaves the files, are only simulated.
 - **Data in the layout from before the history opens,** even if that's interrupted by any of those.

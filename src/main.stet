@@ -68,6 +68,7 @@ fn serve_staff(address: net.Address, tokens: config.Tokens) {
     http.json_errors,
     staff.add_routes,
     store: database.upkeep(),
+    order: staff.StrictQueries {},
   )
 }
 

@@ -1046,6 +1046,24 @@ test "a call with a parameter that its route doesn't take is refused, and change
   })
 }
 
+test "a parameter's name may be percent-encoded, and each unknown one is named" {
+  with_server(() => {
+    _ = put_list(ann_and_bo)
+    _ = deliver(sample)
+    expect pat().delete("/suspensions/{ann}?dry&note=why&by=sam").text_at("error")
+      == "unknown query parameter: dry, by"
+    expect pat().delete("/suspensions/{ann}?not%65=why").status() == 204
+    expect history()[0].note == "why"
+  })
+}
+
+test "HEAD takes the parameters that GET does" {
+  with_server(() => {
+    expect pat().call("HEAD", "/standing?address={ann}", "").status() == 200
+    expect pat().call("HEAD", "/standing?address={ann}&dry=1", "").status() == 400
+  })
+}
+
 // A sound call of each route, with every parameter that README.md gives it.
 fn sound_calls(report_id: Str) -> List<(Text, List<Text>)> {
   [

@@ -1,6 +1,7 @@
 // The HTTP routes for staff. Whoever has a staff token may use all of them.
 import error
 import json { Json }
+import url
 import server/http { Request, Response, SignedIn }
 import server/verbs { Verbs }
 import ./address { Address }
@@ -31,18 +32,49 @@ pub fn add_routes(edit router: http.Router<Text>) {
   router.read("GET /standing", show_standing)
 }
 
+// The query parameters that each route takes. The library would ignore any other.
+table takes(route: Str, parameter: Str) -> Bool {
+  "GET /suspensions" or "GET /reports" | "cursor"                           => true
+  "DELETE /suspensions/:address*"      | "note"                             => true
+  "DELETE /suspensions"                | "address" or "note"                => true
+  "DELETE /reports"                    | "before"                           => true
+  "GET /history"                       | "address" or "outcome" or "cursor" => true
+  "GET /standing"                      | "address"                          => true
+  _                                    | _                                  => false
+}
+
+// Keeps a call with any other parameter from reaching its route.
+pub data StrictQueries {}
+
+pub StrictQueries is http.Order<Text> {
+  fn answer(self, edit arrived: http.Arrived<Text>, steps: http.OrderSteps<Text>) -> Response {
+    arrived.require_path()
+    found = arrived.require_route()
+    method: Str = if found.method == "HEAD" { "GET" } else { found.method }
+    route = "{method} {arrived.pattern(found)}"
+    query = arrived.request().target().cut('?').1 else ""
+    unknown = url.parse_query(query).map(pair => pair.name).filter(name => not takes(route, name))
+    if unknown.is_empty() { return arrived.run(steps, found) }
+    arrived.require_caller()
+    refusal("unknown query parameter: {unknown.join(", ")}")
+  }
+}
+
+data Refusal is Json { error: Text }
+
+// Unlike `error.bad_request`, this can quote the caller, and isn't logged.
+fn refusal(reason: Str) -> Response { http.json(400, json.encode(Refusal { error: reason })) }
+
 // A page's `next` is the cursor for the page after it.
 data Paging is http.Query { cursor: Text = "" }
 
 // ## Subscribers
 
 data ListSaved is Json { subscribers: Int }
-data ListRefused is Json { error: Text }
 
 fn replace_subscribers(caller: SignedIn<Text>, request: Request, body: http.Body) -> Response {
   list = subscriber_list.parse(body.bytes) catch line {
-    refusal = ListRefused { error: "line {line.number} isn't an e-mail address" }
-    return http.json(400, json.encode(refusal))
+    return refusal("line {line.number} isn't an e-mail address")
   }
 
   database.write(request, caller, (state, _) => {
