@@ -1003,6 +1003,18 @@ test "a list with a bad line changes nothing" {
   })
 }
 
+test "so does a list with no address in it" {
+  with_server(() => {
+    _ = put_list(ann_and_bo)
+    reply = put_list(each("", "\n \r\n\t\n", "\u{FEFF}\r\n"))
+    expect reply.status() == 400 and reply.text_at("error") == "the list has no address in it"
+    expect mailing_list() == ann_and_bo
+    start([])
+    expect mailing_list() == ann_and_bo
+    expect put_list(bo).body == `{"subscribers":1}`
+  })
+}
+
 // ## Mistyped queries
 
 // Makes a call such as "GET /history". A PUT supplies a list of just Cy.
