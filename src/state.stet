@@ -111,6 +111,10 @@ pub State is saved_state.Stored {
     kept_events = tx.keeps_rule("an event is never changed or removed", are_fixed)
     proved require kept_events
 
+    has_list = after.subscribers.size() > 0 or before.subscribers.size() == 0
+    kept_list = tx.keeps_rule("the list is never emptied", has_list)
+    proved require kept_list
+
     // Only a staff token gives a change a user. A proof can't see the sign-in, so this is guarded.
     is_permitted = tx.user_id != ""
       or (after.subscribers.all_changes(before.subscribers, (_, _, _) => false)

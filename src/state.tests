@@ -233,6 +233,10 @@ test "only staff can change the list or lift a suspension" {
     == is_staff
 }
 
+test "nobody can empty the list" {
+  expect not is_allowed(state => for address in [ann, bo] { state.subscribers.remove(address) })
+}
+
 test "an event can't be removed or rewritten" {
   expect not is_allowed(ann_failed, state => state.history = History())
   expect not is_allowed(ann_failed, state => {
