@@ -46,7 +46,7 @@
 - The history's `address` filter matches an event's `address` or `original`. An address that the server has never seen has no events, and is neither listed nor mailed. An empty `address` or `outcome` gets 400, like any other that isn't one.
 - Each suspension from before there was a history has one `suspended` event, at its `since`. These count as made first, in order of `since`, and then of address as `GET /suspensions` orders them. Old reports make no other events. The server doesn't listen until they're saved, so it can't start on such data if the disk is full.
 - Staff get each address with its domain in lower case, and with quotes just where RFC 5321 needs them. So `a..b@example.com` and `"a..b"@example.com` are one subscriber, who is written the second way.
-- A list may have 32 MiB, and is refused whole if a line is neither blank nor an address. An empty one removes every subscriber. Bounces wait while it's replaced, which takes several seconds for a million new addresses, and about a minute for the most that fit.
+- A list may have 32 MiB, and is refused whole if a line is neither blank nor an address, or if it has no address at all. Bounces wait while it's replaced, which takes several seconds for a million new addresses, and about a minute for the most that fit.
 - Messages of 1 MiB or more are read and saved one at a time, so a smaller one that ends later may be saved first.
 - Bounce mailboxes ignore case, and a report lists each once, in lower case. Any sender is accepted, and not just the empty one.
 - A message may have 1,000 recipients, and one that's given twice is answered twice.

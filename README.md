@@ -23,7 +23,7 @@ Supply the list, deliver a bounce as the mail system would, and see the result:
 
 | Route | What it does |
 |-|-|
-| `PUT /subscribers` | Replaces the list with the body, which has one address on each line |
+| `PUT /subscribers` | Replaces the list with the body, which has one address on each line. One with no address gets 400, and the old list stays |
 | `GET /mailing-list` | Lists the subscribers who aren't suspended. **Send reminders to this list**, since that's how a suspension takes effect |
 | `GET /suspensions` | Lists who is suspended and since when, with the status, the diagnostic and the report's id |
 | `DELETE /suspensions/ADDRESS` | Lifts a suspension. Percent-encode the address. Add `note=TEXT` to the query to say why, in up to 500 bytes |
@@ -84,7 +84,7 @@ The proofs take the store library's word for how it keeps rows, and that a chang
 - A new message suspends exactly the listed subscribers whose own entry is `failed` with a status that begins with 5. If it's unreadable, or only reports good news or temporary trouble for someone, nothing changes for them. The entries are whatever the reader finds in the message's bytes. **That it finds the right ones, and standardizes addresses rightly, is only tested.**
 - An entry whose `Original-Recipient` has an @, or is read as an address, is only ever the own entry of the address that it's read as. If that field has no @ and no address, or is read as the same address as the `Final-Recipient`, the entry belongs to its `Final-Recipient`. **Splitting a report into entries and fields, and reading the address in either field, are only tested.**
 - A message that's sent again suspends nobody, even if its report has been removed. If it hasn't, the message gets the same id. Both take it that no two different messages have the same SHA-256.
-- No message changes the list or lifts a suspension.
+- No message changes the list or lifts a suspension, and no change to the store empties the list.
 - The mailing list is exactly the subscribers who aren't suspended. Replacing the list changes nothing else. Lifting a suspension leaves the other suspensions, the list and the reports as they were. A standing agrees with the list, the mailing list and the suspensions. The routes that call these are only tested, and so are reading the list that staff supply and writing out its addresses.
 
 **Why they're suspended**

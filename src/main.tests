@@ -1245,7 +1245,7 @@ test "without a token, no route tells who is listed or suspended" {
 
 test "nor does an LMTP reply" {
   with_server(() => {
-    _ = put_list(each("", ann_and_bo))
+    if each(false, true) { _ = put_list(ann_and_bo) }
     if each(false, true) { _ = deliver(report([entry(ann, "failed", "5.2.1")])) }
     begin_message("mx", [one])
     [saved] = send("mx", "{ann_failed}.\r\n") else panic("one recipient gets one reply")
@@ -1356,8 +1356,10 @@ fn Model.clear_out(edit self, before: Str) {
 fn Model.play(edit self, event: Event) {
   match event {
     :supply(has_ann, has_bo) => {
-      @listed = [Person.ann, :bo].filter(person => if person is :ann { has_ann } else { has_bo })
-      expect put_list(@listed.map(person => "{person.address}\n").join("")).status() == 200
+      list = [Person.ann, :bo].filter(person => if person is :ann { has_ann } else { has_bo })
+      status = put_list(list.map(person => "{person.address}\n").join("")).status()
+      expect status == if list.is_empty() { 400 } else { 200 }
+      if not list.is_empty() { @listed = list }
     }
     :bounce(fates, seed) => @bounce(written(fates, seed), fates)
     :bounce_cut_short(fates) => @bounce(written(fates, 0).trim_suffix("--outer--\r\n"), [])

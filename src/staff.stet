@@ -77,6 +77,9 @@ fn replace_subscribers(caller: SignedIn<Text>, request: Request, body: http.Body
     return refusal("line {line.number} isn't an e-mail address")
   }
 
+  // That's likelier to be a failed export than a wish to mail nobody.
+  if list.is_empty() { return refusal("the list has no address in it") }
+
   database.write(request, caller, (state, _) => {
     state.replace_subscribers(list)
     http.json_of(200, ListSaved { subscribers: state.subscribers.size() })
