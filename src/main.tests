@@ -12,7 +12,8 @@ import ./drawn_reports { diagnostic, Fate, Fates, Person, Writer }
 import ./earlier_version
 import ./history { Outcome }
 import ./samples {
-  entry, report, report_of_parts, sample, sample_with_original, status_part, without_report_type,
+  cut_short_after, entry, report, report_of_parts, sample, sample_with_original, sample_with_text,
+  status_part, without_report_type,
 }
 
 with scenarios
@@ -470,6 +471,43 @@ test "it's unreadable if its only status is in a report that it encloses" {
       + "--b\r\nContent-Type: message/rfc822\r\n\r\n{ann_failed}\r\n--b--\r\n"
     expect_report(message, is_readable: false, suspended: 0)
     expect mailing_list() == all_three
+  })
+}
+
+// ## Words in a bounce's text
+
+test "a sound report is read, though a line of its text begins with its type" {
+  with_server(() => {
+    _ = put_list(ann_and_bo)
+    _ = deliver(
+      each(
+        sample_with_text("This notice is in the\r\nmultipart/report format."),
+        sample_with_text("This notice is in the\r\n  multipart/report format."),
+        sample.replace(
+          "boundary=b\r\n\r\n",
+          "boundary=b\r\n\r\nMultipart/report message follows.\r\n",
+        ),
+      )
+    )
+    expect standing(ann).text_at("suspension.status") == "5.1.1"
+    expect outcomes() == ["not-permanent", "suspended"]
+  })
+}
+
+test "an enclosed report isn't read, though a line of its text begins with a status's type" {
+  with_server(() => {
+    _ = put_list(ann_and_bo)
+    _ = deliver(
+      cut_short_after(
+        each(
+          sample,
+          sample.replace("Content-Type: multipart", "Content-Type:\r\n multipart"),
+          sample_with_text("The details are in the\r\nmessage/delivery-status part."),
+        )
+      )
+    )
+    expect pat().get("/reports").text_at("reports.0.unreadable").contains("damaged")
+    expect history().is_empty() and mailing_list() == ann_and_bo
   })
 }
 

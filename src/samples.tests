@@ -9,6 +9,16 @@ pub fn sample_with_original(original: Str) -> Text {
   sample.replace("Action: failed", "Original-Recipient: {original}\r\nAction: failed")
 }
 
+pub fn sample_with_text(text: Str) -> Text {
+  sample.replace("Your reminder didn't reach everyone.", text)
+}
+
+// The start of a report whose first part encloses this message, and whose boundary is the sample's.
+pub fn cut_short_after(enclosed: Str) -> Text {
+  "Content-Type: multipart/report; report-type=delivery-status; boundary=b\r\n\r\n"
+    + "--b\r\nContent-Type: message/rfc822\r\n\r\n{enclosed}"
+}
+
 pub fn entry(recipient: Str, action: Str, status: Str) -> Text {
   "Final-Recipient: rfc822; {recipient}\r\nAction: {action}\r\nStatus: {status}\r\n"
 }
