@@ -2,7 +2,10 @@ import codec
 import random
 import tasks
 import ./drawn_reports { decoy_report, diagnostic, Fate, Fates, Writer }
-import ./samples { entry, report, report_of_parts, status_part, without_report_type }
+import ./samples {
+  cut_short_after, entry, report, report_of_parts, sample, sample_with_text, status_part,
+  without_report_type,
+}
 
 const ann_delayed = entry("ann@example.com", "delayed", "4.4.1")
 const bo_failed = entry("bo@example.com", "failed", "5.1.1")
@@ -396,6 +399,51 @@ test "nor is it when any line is lost, or any of its lines strays into the top h
       for to in 0..=header_size { expect_no_decoy(damaged(lines, damage, from, to)) }
     }
   }
+}
+
+// ## Words in the text
+
+// None of these begins a Content-Type field, or is a boundary.
+table Words     | text: Str {
+  nothing       | ""
+  prose         | "The details are in the"
+  report_type   | "multipart/report"
+  status_type   | "Message/Delivery-Status part."
+  other_field   | "Subject:"
+  similar_field | "X-Content-Type: multipart/report"
+  field_name    | "Content-Type"
+  reply         | "> Content-Type: message/delivery-status"
+}
+
+table Indent | text: Str {
+  flush      | ""
+  space      | " "
+  tab        | "\t"
+}
+
+test "no words for people change how a report is read, whether it's sound or enclosed" (
+  lines: [(Indent, Words)],
+) {
+  text = lines.map(((indent, words)) => "{indent.text}{words.text}\r\n").join("")
+  for worded in [
+    sample_with_text(text),
+    sample.replace("boundary=b\r\n\r\n", "boundary=b\r\n\r\n{text}"),
+  ] {
+    for line_ending in ["\r\n", "\n"] {
+      message = worded.replace("\r\n", line_ending)
+      expect read_entries(message) == read_entries(sample)
+      expect read_entries(cut_short_after(message)) fails :damaged_mime
+    }
+  }
+}
+
+test "a Content-Type field counts even in the text, however it's indented or folded" {
+  field = each("", "  ")
+    + each("Content-Type:", "content-type :")
+    + each(" ", "\r\n\t", "\r\n (a: b)\r\n ")
+  opened = "{field}multipart/report\r\n"
+  expect statuses(sample_with_text(opened)) fails :damaged_mime
+  expect statuses(sample_with_text("{opened}{field}message/delivery-status")) == ["5.1.1", "4.4.1"]
 }
 
 // ## Memory
