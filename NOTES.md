@@ -22,6 +22,7 @@
 - A `multipart/report` needs no `report-type`. If it has one, that must be `delivery-status`, so one that's empty, has no `=` or can't be decoded makes the report unreadable.
 - One malformed entry makes its whole report unreadable, since a misplaced blank line could give one person another's status. So does an entry with two `Original-Recipient` fields, a missing `Reporting-MTA` or closing MIME boundary, a second status part, or having over 10,000 entries.
 - A report is also unreadable if an enclosed report could pass for it: if another report begins before its status part and has no status by then, if its header has two `Content-Type` fields, or if its boundary comes again after the closing one. A report is unreadable too if its status is encoded, as in Base64, and decodes to text with no final line ending, since its last address may be cut short.
+- In deciding whether another report has begun or has had its status, only a `Content-Type` field or its continuation declares a type. One that's quoted in text counts, even if it's indented.
 - In a status, a line of only spaces counts as blank, so one inside an entry makes the report unreadable.
 - An entry belongs to its `Final-Recipient`. But if its `Original-Recipient` is a different address, listed or not, it suspends neither, and the report's other entries count as usual. The two are compared as an address is with the list.
 - A `Final-Recipient` needs the type `rfc822`, but an `Original-Recipient` may have any type or none. One that has an @, even in a comment, and still can't be read counts as someone else's. That includes `Ann <ann@example.com>`, and one with an @ in its type. One with no @ is ignored.

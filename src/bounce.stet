@@ -55,22 +55,29 @@ fn status_body(message: [u8]) -> List<u8> fails Unreadable {
 // The lead is all that comes between the message's header and its status part. If another report
 // begins there and hasn't had a status of its own, this one may be that report's.
 fn opens_another_report(lead: [u8]) -> Bool {
-  var open_reports = 0
+  var open_reports = 0, is_in_content_type = false
   for line in lead.split('\n') {
-    if declares_type(line, "multipart/report") { open_reports += 1 }
-    if declares_type(line, "message/delivery-status") and open_reports > 0 { open_reports -= 1 }
+    value = content_type_value(line, is_in_content_type)
+    is_in_content_type = value is not none
+    declared = value else continue
+    if is_type(declared, "multipart/report") { open_reports += 1 }
+    if is_type(declared, "message/delivery-status") and open_reports > 0 { open_reports -= 1 }
   }
 
   open_reports > 0
 }
 
-// A folded Content-Type may have its value on a line by itself.
-fn declares_type(line: [u8], content_type: Str) -> Bool {
-  value = match line.cut(':') {
+// What this line has of a Content-Type's value, if it begins that field or continues it. A field
+// that's quoted in text counts too, even if it's indented.
+fn content_type_value(line: [u8], follows_content_type: Bool) -> [u8]? {
+  match line.cut(':') {
     (name, some(rest)) if name.trim().equals_no_case_ascii("content-type") => rest
-    else => line
+    _ if follows_content_type and line.first() is some(' ' | '\t') => line
+    else => none
   }
+}
 
+fn is_type(value: [u8], content_type: Str) -> Bool {
   value.trim_start().first_items(content_type.size).equals_no_case_ascii(content_type)
 }
 
