@@ -70,8 +70,6 @@ An entry whose `Original-Recipient` and `Final-Recipient` are different addresse
 - **A forward that the report doesn't reveal can't be noticed.** If `Original-Recipient` is missing, or has no @, the entry counts for its `Final-Recipient`.
 - **Address each reminder to the subscriber,** since those sent through an alias may suspend nobody. Likewise, a subscriber whose mail is forwarded to a dead mailbox may keep getting reminders.
 
-A version that read only `rfc822` original recipients can't open data that this one has saved, so keep a copy if you may go back.
-
 ## What's left out of the standards
 - **LMTP** has LHLO, MAIL, RCPT, DATA, RSET, NOOP, VRFY (always 252) and QUIT, with PIPELINING, ENHANCEDSTATUSCODES, 8BITMIME and SIZE. It leaves out CHUNKING, STARTTLS, AUTH, SMTPUTF8, the DSN parameters, EXPN and HELP. It adds no trace headers, and has no postmaster unless a `--mailbox` names one.
 - **Reports** are read from a `multipart/report` message's own `message/delivery-status` part, whether its `report-type` is `delivery-status` or is left out, and only by `Original-Recipient`, `Final-Recipient`, `Action`, `Status` and `Diagnostic-Code`. Bounces in free text, forwarded reports, a status in uuencode and `message/global-delivery-status` are saved as unreadable.

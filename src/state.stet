@@ -4,7 +4,7 @@ import server/saved_state
 import server/store
 import ./address { Address }
 import ./bounce { Reading }
-import ./delivery_status { Entry }
+import ./delivery_status { Action, Entry }
 import ./history { Event, History, Outcome }
 import ./session { mailboxes_reached, Envelope }
 import ./unreadable { Unreadable }
@@ -26,9 +26,29 @@ pub data Message { bytes: List<u8> }
 
 type Digest = [u8; 32]  // The SHA-256 of a message.
 
+// An entry that suspended someone, so its original recipient wasn't illegible. This has its own
+// type because once a saved one gains a field, the server can't open older data on a full disk.
+pub data SavedEntry {
+  recipient: Address?,
+  original: Address? = none,
+  action: Action,
+  status: Text,
+  diagnostic: Text?,
+}
+
+fn SavedEntry.of(entry: Entry) -> SavedEntry {
+  Entry { recipient, original, action, status, diagnostic, .. } = entry
+  SavedEntry { recipient, original, action, status, diagnostic }
+}
+
+fn SavedEntry.whole(self) -> Entry {
+  SavedEntry { recipient, original, action, status, diagnostic } = self
+  Entry { recipient, original, action, status, diagnostic }
+}
+
 // This is kept apart from the list, so that someone who leaves the list and returns stays
 // suspended.
-pub data Suspension { since: Moment, report_id: Text, entry: Entry }
+pub data Suspension { since: Moment, report_id: Text, entry: SavedEntry }
 
 pub data SuspensionIndexes { report: store.Index<Text> }
 
@@ -58,7 +78,7 @@ pub State is saved_state.Stored {
     has_cause = after.suspensions.all_changes(before.suspensions, (address, _, new_row) => {
       Suspension { entry, .. } = new_row else return true
       before.subscribers.has(address)
-        and entry.owner() == address
+        and entry.whole().owner() == address
         and entry.action is :failed
         and entry.status.starts_with("5")
     })
@@ -141,8 +161,8 @@ spec fn State.has_true_reasons(self) -> Bool {
   every address: Address {
     if @suspensions.row(address) is some(suspension) {
       @messages.row(suspension.report_id) is some(message)
-        and has_entry(message.bytes, suspension.entry)
-        and is_cause(suspension.entry, address)
+        and has_entry(message.bytes, suspension.entry.whole())
+        and is_cause(suspension.entry.whole(), address)
     }
   }
 }
@@ -163,7 +183,7 @@ spec fn State.explains(self, address: Address) -> Bool {
   last is some(event)
     and event.outcome is :suspended
     and event.at == suspension.since
-    and gives_reason(event, suspension.entry, suspension.report_id)
+    and gives_reason(event, suspension.entry.whole(), suspension.report_id)
 }
 
 spec fn gives_reason(event: Event, entry: Entry, report_id: Str) -> Bool {
@@ -233,7 +253,7 @@ pub fn State.lift_suspension(
       and event.note == note
       and event.original is none
       and event.action is none
-      and gives_reason(event, suspension.entry, suspension.report_id)
+      and gives_reason(event, suspension.entry.whole(), suspension.report_id)
   } else {
     identical(@history, old @history)
   }
@@ -380,8 +400,8 @@ pub fn State.receive(edit self, new_id: Str, now: Moment, arrival: Arrival) -> T
     if not (old self).is_suspended(address) and @suspensions.row(address) is some(suspension) {
       suspension.report_id == result
         and suspension.since == now
-        and has_entry(arrival.message, suspension.entry)
-        and is_cause(suspension.entry, address)
+        and has_entry(arrival.message, suspension.entry.whole())
+        and is_cause(suspension.entry.whole(), address)
     }
   }
 
@@ -451,7 +471,12 @@ fn State.apply_entries(edit self, report_id: Str, now: Moment, entries: [Entry])
     outcome = @outcome_of(entry)
     @history.add(Event.of_entry(entry, outcome, report_id, now))
     if outcome is :suspended and entry.recipient is some(address) {
-      @suspensions.insert(address, Suspension { since: now, report_id, entry })
+      @suspensions.insert(address, Suspension {
+        since: now,
+        report_id,
+        entry: SavedEntry.of(entry),
+      })
+
       count += 1
     }
   }
@@ -561,6 +586,6 @@ pub fn State.record_suspensions(edit self, addresses: [Address]) {
   for address in addresses {
     Suspension { since, report_id, entry } =
       @suspensions.get(address) else panic("nothing is lifted until all are recorded")
-    @history.add(Event { ..Event.of_entry(entry, :suspended, report_id, since), address })
+    @history.add(Event { ..Event.of_entry(entry.whole(), :suspended, report_id, since), address })
   }
 }

@@ -99,7 +99,7 @@ test "a report that was saved as unreadable suspends nobody when it's sent again
 
 test "a suspension that a forwarded entry once caused stays when its report is sent again" {
   message = ann_failed.replace("Action:", "Original-Recipient: rfc822; bo@example.com\r\nAction:")
-  entry = Entry { recipient: ann, action: :failed, status: "5.1.1", diagnostic: none }
+  entry = SavedEntry { recipient: ann, action: :failed, status: "5.1.1", diagnostic: none }
   suspension = Suspension { since: Moment.epoch(), report_id: "r1", entry }
   var state = state_with_old_report(message, none, suspended: 1)
   state.suspensions.put(ann, suspension)
@@ -170,7 +170,7 @@ test "old suspensions get one event each, by time and then address, wherever tha
   for second in 0..2 {
     for (person, address) in [(Person.ann, ann), (Person.bo, bo), (Person.stranger, stranger)] {
       if is_later.get(person) != (second == 1) { continue }
-      entry = Entry { recipient: address, action: :failed, status: "5.1.1", diagnostic: none }
+      entry = SavedEntry { recipient: address, action: :failed, status: "5.1.1", diagnostic: none }
       since = Moment.from_seconds(second)
       state.suspensions.put(address, Suspension { since, report_id: "r1", entry })
       expected.push((since, address))
@@ -197,7 +197,7 @@ fn is_allowed(message: Str = "hello", user: Str = "pat", make_edit: fn(edit Stat
   tx.broken_rule is none
 }
 
-fn may_suspend(address: Address, entry: Entry, report_id: Str = "r1") -> Bool {
+fn may_suspend(address: Address, entry: SavedEntry, report_id: Str = "r1") -> Bool {
   is_allowed(state => state.suspensions.put(address, Suspension {
     since: Moment.epoch(),
     report_id,
@@ -206,19 +206,18 @@ fn may_suspend(address: Address, entry: Entry, report_id: Str = "r1") -> Bool {
 }
 
 test "a suspension needs a subscriber's own permanent failure, and a saved report" {
-  failure = Entry { recipient: ann, action: :failed, status: "5.1.1", diagnostic: none }
+  failure = SavedEntry { recipient: ann, action: :failed, status: "5.1.1", diagnostic: none }
   expect may_suspend(ann, failure)
   expect not may_suspend(bo, failure)
-  expect not may_suspend(stranger, Entry { ..failure, recipient: stranger })
-  expect not may_suspend(ann, Entry { ..failure, original: bo })
-  expect not may_suspend(ann, Entry { ..failure, has_illegible_original: true })
-  expect not may_suspend(ann, Entry { ..failure, action: :delayed })
-  expect not may_suspend(ann, Entry { ..failure, status: "4.5.5" })
+  expect not may_suspend(stranger, SavedEntry { ..failure, recipient: stranger })
+  expect not may_suspend(ann, SavedEntry { ..failure, original: bo })
+  expect not may_suspend(ann, SavedEntry { ..failure, action: :delayed })
+  expect not may_suspend(ann, SavedEntry { ..failure, status: "4.5.5" })
   expect not may_suspend(ann, failure, "r2")
 }
 
 test "a suspension can be lifted, but its reason can't be replaced" {
-  later = Entry { recipient: ann, action: :failed, status: "5.2.1", diagnostic: none }
+  later = SavedEntry { recipient: ann, action: :failed, status: "5.2.1", diagnostic: none }
   suspension = Suspension { since: Moment.epoch(), report_id: "r1", entry: later }
   expect not is_allowed(ann_failed, state => state.suspensions.put(ann, suspension))
   expect is_allowed(ann_failed, state => state.suspensions.remove(ann))
