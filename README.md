@@ -61,9 +61,23 @@ That removes the reports whose `received` is earlier, with their messages, and s
 
 - **A report stays while a suspension names it,** so that staff can still see why that person is suspended. Once its suspensions are lifted, the next call can remove it.
 - **The disk room comes back in the background,** as the running server merges its files. After a large removal, most of it did so within a minute in our trials. The rest is free within a day, if the server stays up.
-- **It works on a full disk,** by using room that the store holds in reserve. If the disk takes no writes even then, the call gets 507.
+- **It works on a full disk,** by using room that the store holds in reserve. If the disk takes no writes even then, the call gets 507. **It may not work once a quota is used up** (see below).
 - 100,000 reports of 80 KB take about 40 seconds, within 768 MiB, and bounces are saved meanwhile. A call that fails or is cut short may have removed some, so send it again.
 - If a removed message arrives again, it's saved under a new id, but suspends nobody and makes no events. Its SHA-256 is kept forever for that.
+
+### Under a disk quota
+The store plans by the free room that `df` shows. Under a limit that `df` doesn't show, such as a user's quota, it begins merges that can't fit, and may spend its reserve on them. Once that quota is used up, clearing out may get 500, 503 or 507, or get 200 and free nothing, and bounces keep getting 451. A restart doesn't help, and a little more room may not. No confirmed report or event is lost. The sign is "the disk is full" in the log while `df` shows room.
+
+**To avoid it,** limit the data folder in a way that `df` shows, as with a volume of its own. Otherwise, clear out reports whenever `du -sm data` reaches a third of the quota. Merges need the rest.
+
+**To get out of it:**
+1. Stop the server. The mail system keeps its bounces meanwhile.
+2. Give the folder room for twice its size and 500 MiB more, so 2,200 MiB in all for 850. Either raise the quota, or copy the whole folder to a disk that has that room, and pass the copy as `--data`.
+3. Start the server, and send `DELETE /reports` again. Bounces are now saved.
+4. Leave it running until the folder is under a third of the old quota. That took under a minute when every report was removed, but may take a day. If it stays larger, remove more reports, or keep the room.
+5. Stop the server. Put the quota back, or replace the old folder with the copy, and start it again.
+
+We tried this with a stand-in for a quota, which fails writes with EDQUOT, and not with a real one. It got the server stuck in 4 runs of 14, and both ways out worked on each of those.
 
 ## Forwarded reminders
 An entry whose `Original-Recipient` and `Final-Recipient` are different addresses suspends neither. An `Original-Recipient` that has an @ but can't be read counts as a different one, and its event has no `original`. That has two limits:
@@ -118,4 +132,4 @@ A change to the list, or one that lifts a suspension or removes a report, isn't 
 - **A confirmed removal survives** those too, and the next call finishes one that's cut short. Removals may race each other and new bounces. A full disk, and the day within which a message leaves the files, are only simulated.
 - **Data in the layout from before the history opens,** even if that's interrupted by any of those.
 - Reading a report takes at most about 20 times its size in memory, whatever fills its status.
-- test/run.py runs the built server on the largest messages and lists. The scripts in slow/ are run by hand. million_events.py checks that pages of a million events come within a second, and clear_out.py that one call removes 100,000 reports and frees their room.
+- test/run.py runs the built server on the largest messages and lists. The scripts in slow/ are run by hand. million_events.py checks that pages of a million events come within a second, clear_out.py that one call removes 100,000 reports and frees their room, and quota.py that the advice on a disk quota works.
