@@ -1,8 +1,5 @@
 # Notes
 
-## Open questions about the spec
-- **Should staff be able to remove the report behind a suspension that's still in force?** The ticket for `DELETE /reports` makes no exception, but it doesn't set aside rule 5. That report is the only evidence for the suspension: it has the whole diagnostic, and shows whether the bounce was made up. A removal can't be undone, so the report stays for now. The cost is that up to one message for each suspended address stays on the disk, which may be much of it if most bounces suspend someone.
-
 ## Rules that must always hold
 1. My mail is only suspended if I'm on the list, and my own entry in a report says `failed` with a status that begins with 5.
 2. Temporary trouble, an unreadable report or someone else's failure never cuts off my mail.
@@ -32,7 +29,7 @@
 - One permanent failure suspends a subscriber, whatever their other entries in that report say.
 - A report is checked against the list as it is when the report first arrives, and never again. So supply the list before the first bounce.
 - Saved reports aren't read again. So a change in how reports are read neither lifts an old suspension nor makes a new one from an old report, even if its bytes are sent again.
-- Reports are kept, with the mail that they enclose, until staff remove them, and there's no quota. If the disk fills, no bounce can be saved.
+- Reports are kept, with the mail that they enclose, until staff remove them, and the server sets no quota. If the disk fills, no bounce can be saved.
 - A report isn't removed, or counted in `removed`, while a suspension names it, even that of an address which has left the list. Once all of those are lifted, the next call can remove it.
 - A removal makes no event and changes none, so an event may name a report that's gone.
 - A removal covers only the reports that were saved when it began, whatever its time. It goes by `received`, which a repeat doesn't move.
