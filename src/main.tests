@@ -1,93 +1,28 @@
 // These tests run the real main on a simulated network, disk and clock.
-import json { Json }
 import tasks
 import time
 import server/scenarios {
-  anonymous, as_user, checkpoint, close, connect_to, count_files_containing, kill, main_host,
-  move_clock, power_loss, run_command, send_sigterm, set_disk_fault, start, wait, write_bytes,
-  Reply, TestClient,
+  anonymous, checkpoint, close, connect_to, count_files_containing, kill, main_host, move_clock,
+  power_loss, run_command, send_sigterm, set_disk_fault, start, wait, write_bytes, Reply,
+  TestClient,
 }
 import server/two_worlds
 import ./drawn_reports { diagnostic, Fate, Fates, Person, Writer }
 import ./earlier_version
-import ./history { Outcome }
+import ./history as saved_history
 import ./samples {
-  cut_short_after, entry, report, report_of_parts, sample, sample_with_original, sample_with_text,
+  all_texts, all_three, alumnus, ann, ann_and_bo, ann_failed, bo, cut_short_after, cy, entry,
+  free_text, large_report, report, report_of_parts, sample, sample_with_original, sample_with_text,
   status_part, without_report_type,
+}
+import ./scenes/helpers {
+  begin_message, clear_out, codes, deliver, deliver_many, end_message, events_in,
+  expect_history_to_explain, far_future, history, last_received, lift, mailing_list, newest_message,
+  one, outcomes, pat, put_list, report_ids, sam, send, server_settings, standing, token, two,
+  with_server, SeenEvent,
 }
 
 with scenarios
-
-const token = "a-token-for-the-tests"
-const sams_token = "another-token-for-the-tests"
-const one = "one@mag.example"
-const two = "two@mag.example"
-
-const server_settings: List<Text> = [
-  "--listen",
-  "127.0.0.1:2424",
-  "--staff",
-  "127.0.0.1:8090",
-  "--mailbox",
-  one,
-  "--mailbox",
-  two,
-  "STAFF_TOKENS=pat:{token},sam:{sams_token}",
-]
-
-fn with_server(scenario: fn()) {
-  scenarios.run(main, settings: server_settings.map(setting => setting[..]), scenario)
-}
-
-fn pat() -> TestClient {
-  as_user("pat").with_header("authorization", "Bearer {token}")
-}
-
-fn sam() -> TestClient {
-  as_user("sam").with_header("authorization", "Bearer {sams_token}")
-}
-
-fn put_list(list: Str) -> Reply { pat().put("/subscribers", list, :text) }
-
-fn mailing_list() -> Text { pat().get("/mailing-list").body }
-
-// Sends text on the named connection, which stays open, and returns the lines that come back.
-fn send(connection: Str, text: Str) -> List<Text> {
-  write_bytes(connection, text, 5s).bytes().utf8_lossy().lines().map(line => Text(line))
-}
-
-fn codes(replies: [Text]) -> Text { replies.map(reply => Text(reply.first_bytes(3))).join(" ") }
-
-// Opens a connection, and gets as far as the 354 that asks for the message.
-fn begin_message(connection: Str, recipients: [Str]) {
-  connect_to(connection, 2424)
-  expect codes(send(connection, "")) == "220"
-  rcpt_lines = recipients.map(recipient => "RCPT TO:<{recipient}>\r\n").join("")
-  replies = send(connection, "LHLO mx.example\r\nMAIL FROM:<>\r\n{rcpt_lines}DATA\r\n")
-  expect codes(replies).ends_with("354")
-}
-
-// Returns the final replies without what follows the recipient.
-fn end_message(connection: Str, message: Str) -> List<Text> {
-  send(connection, "{message}.\r\n").map(reply => "{reply.cut('>').0}>")
-}
-
-// Delivers a message on a new connection, and returns the id that it was saved under.
-fn deliver(message: Str, mailbox: Str = one) -> Text {
-  begin_message("mx", [mailbox])
-  [reply] = send("mx", "{message}.\r\n") else panic("one recipient gets one reply")
-  close("mx")
-  reply.strip_prefix("250 2.0.0 <{mailbox}> Saved as report ") else panic("the report wasn't saved")
-}
-
-fn newest_message() -> Text {
-  pat().get("/reports/{pat().get("/reports").text_at("reports.0.id")}").body
-}
-
-const ann = "ann@example.com"
-const bo = "bo@example.com"
-const ann_and_bo = "{ann}\n{bo}\n"
-const ann_failed = report([entry(ann, "failed", "5.1.1")])
 
 // ## LMTP
 
@@ -345,10 +280,6 @@ test "suspensions are listed a page at a time" {
 
 // ## Forwarded reminders
 
-const alumnus = "bo@alumni.example"
-const cy = "cy@example.com"
-const all_three = "{ann}\n{alumnus}\n{cy}\n"
-
 fn ann_entry(original: Str, action: Str, status: Str) -> Text {
   "Original-Recipient: {original}\r\n" + entry(ann, action, status)
 }
@@ -512,32 +443,6 @@ test "an enclosed report isn't read, though a line of its text begins with a sta
 }
 
 // ## History
-
-// An event as staff get it.
-data SeenEvent {
-  at: Text,
-  outcome: Text,
-  address: Text? = none,
-  original: Text? = none,
-  action: Text? = none,
-  status: Text,
-  diagnostic: Text? = none,
-  report: Text,
-  by: Text? = none,
-  note: Text? = none,
-}
-
-SeenEvent is Json { null_is_none = false }  // A field with no value has to be left out.
-
-fn events_in(page: Reply) -> List<SeenEvent> {
-  json.decode<List<SeenEvent>>(page.json_at("events"))
-}
-
-fn history(query: Str = "") -> List<SeenEvent> { events_in(pat().get("/history?{query}")) }
-
-fn outcomes(query: Str = "") -> List<Text> { history(query).map(event => event.outcome) }
-
-fn last_received() -> Text { pat().get("/reports").text_at("reports.0.received") }
 
 const seven_entries = report([
   entry(ann, "Delayed", "4.4.1"),
@@ -742,8 +647,6 @@ test "events that arrive between pages never make the history skip or repeat one
 
 // ## Standing
 
-fn standing(address: Str) -> Reply { pat().get("/standing?address={address.percent_encode()}") }
-
 test "staff can see where an address stands, whether it's listed, suspended or unknown" {
   with_server(() => {
     _ = put_list(all_three)
@@ -775,16 +678,7 @@ test "a standing needs an address" {
 
 // ## Clearing out reports
 
-const far_future = "2100-01-01T00:00:00Z"
-const free_text = "Your mail bounced.\r\n"
 const last_delay = report([entry(bo, "delayed", "4.4.7")])
-
-fn clear_out(before: Str) -> Reply { pat().delete("/reports?before={before.percent_encode()}") }
-
-fn report_ids() -> List<Text> {
-  page = pat().get("/reports")
-  List.filled_by(page.int_at("reports.size"), i => page.text_at("reports.{i}.id"))
-}
 
 data Arrived { id: Text, received: Text }
 
@@ -797,17 +691,6 @@ fn deliver_three() -> (Arrived, Arrived, Arrived) {
   _ = put_list(ann_and_bo)
   first_delay = report([entry(bo, "delayed", "4.4.1")])
   (deliver_later(free_text), deliver_later(first_delay), deliver_later(last_delay))
-}
-
-// Sends that many different bounces in free text, on one connection.
-fn deliver_many(count: Int) {
-  begin_message("mx", [one])
-  for i in 0..count {
-    expect codes(send("mx", "{i}\r\n.\r\nMAIL FROM:<>\r\nRCPT TO:<{one}>\r\nDATA\r\n"))
-      == "250 250 250 354"
-  }
-
-  close("mx")
 }
 
 test "staff can remove the reports from before a time, and a crash doesn't bring them back" {
@@ -1170,11 +1053,6 @@ test "every route takes its own parameters, and refuses any other, wherever it c
 
 // ## Unusual addresses
 
-fn all_texts(size: Int, pieces: [Str]) -> List<Text> {
-  if size == 0 { return [""] }
-  all_texts(size - 1, pieces).flat_map(text => pieces.map(last => text + last))
-}
-
 // These have dots, slashes and spaces in every position, and one is as long as an address may be.
 fn unusual_local_parts() -> List<Text> {
   [1, 2, 3].flat_map(size => all_texts(size, ["a", ".", "/", " ", "+"]))
@@ -1206,10 +1084,6 @@ test "the mailing list has each subscriber as a valid address, which their bounc
     page = pat().get("/suspensions")
     for i in 0..100 { expect page.text_at("suspensions.{i}.address") == mailed[i] }
   })
-}
-
-fn lift(address: Str) -> Reply {
-  pat().delete("/suspensions?address={address.percent_encode()}")
 }
 
 test "staff can lift the suspension of an address that looks like a path" {
@@ -1443,7 +1317,7 @@ fn Model.expect_staff_to_see_it(self) {
   expect history() == @history
 }
 
-fn Model.expect_lookups_to_agree(self, person: Person, outcome: Outcome) {
+fn Model.expect_lookups_to_agree(self, person: Person, outcome: saved_history.Outcome) {
   address = person.address
   theirs = @history.filter(event => event.address == address or event.original == address)
   expect history("address={address}") == theirs
@@ -1457,25 +1331,9 @@ fn Model.expect_lookups_to_agree(self, person: Person, outcome: Outcome) {
   expect page.json_at("mailed") == "{mailing_list().lines().has(address)}"
 }
 
-// This uses only what staff are shown, and not the model.
-fn expect_history_to_explain(address: Str) {
-  last = history("address={address}").first_where(event => {
-    event.address == address and event.outcome is "suspended" | "lifted"
-  })
-
-  page = standing(address)
-  expect page.body.contains(`"suspension"`) == (last?.outcome == "suspended")
-  if last is some(event) and event.outcome == "suspended" {
-    expect page.text_at("suspension.since") == event.at
-    expect page.text_at("suspension.status") == event.status
-    expect page.text_at("suspension.report") == event.report
-    if event.diagnostic is some(text) { expect page.text_at("suspension.diagnostic") == text }
-  }
-}
-
 test "after any events, staff see the list, the reasons, the reports and the history that they should" (
   events: Events,
-  outcome: Outcome,
+  outcome: saved_history.Outcome,
 ) {
   with_server(() => {
     _ = put_list(ann_and_bo)
@@ -1686,10 +1544,6 @@ test "clients that deliver at once get their own replies, and a subscriber is su
     expect outcomes("address={ann}") == ["already-suspended", "suspended"]
     expect outcomes("address={bo}") == ["not-permanent"]
   })
-}
-
-fn large_report(address: Str) -> Text {
-  report_of_parts(["\r\n{"x".repeat(1 << 20)}", status_part([entry(address, "failed", "5.1.1")])])
 }
 
 test "large reports take turns, while a small one goes ahead, and each is answered" {

@@ -1,4 +1,12 @@
-// Builds the bounces that tests send.
+// The people, lists and bounces that tests share.
+
+pub const ann = "ann@example.com"
+pub const bo = "bo@example.com"
+pub const cy = "cy@example.com"
+pub const alumnus = "bo@alumni.example"
+
+pub const ann_and_bo = "{ann}\n{bo}\n"
+pub const all_three = "{ann}\n{alumnus}\n{cy}\n"
 
 const sample_file: Str = embed "../sample.eml"
 
@@ -41,4 +49,18 @@ pub fn without_report_type(message: Str) -> Text {
 
 pub fn report(entries: [Text]) -> Text {
   report_of_parts(["\r\nYour mail wasn't delivered.\r\n", status_part(entries)])
+}
+
+pub const ann_failed = report([entry(ann, "failed", "5.1.1")])
+pub const free_text = "Your mail bounced.\r\n"
+
+// This is large enough that it has to wait for its turn to be saved.
+pub fn large_report(address: Str) -> Text {
+  report_of_parts(["\r\n{"x".repeat(1 << 20)}", status_part([entry(address, "failed", "5.1.1")])])
+}
+
+// Every text that's made of this many of the pieces.
+pub fn all_texts(size: Int, pieces: [Str]) -> List<Text> {
+  if size == 0 { return [""] }
+  all_texts(size - 1, pieces).flat_map(text => pieces.map(last => text + last))
 }

@@ -1,10 +1,10 @@
 import ./delivery_status { Action }
-import ./samples
+import ./drawn_reports { Class, Person }
+import ./samples { ann_failed }
 
-const ann = Address("ann@example.com")
-const bo = Address("bo@example.com")
-const stranger = Address("stranger@example.com")
-const ann_failed = samples.report([samples.entry("ann@example.com", "failed", "5.1.1")])
+const ann = Address(Person.ann.address)
+const bo = Address(Person.bo.address)
+const stranger = Address(Person.stranger.address)
 const envelope = Envelope { sender: "", recipients: ["one@mag.example"] }
 
 fn state_with_list() -> State {
@@ -12,9 +12,6 @@ fn state_with_list() -> State {
   state.replace_subscribers(Set.of([ann, bo]))
   state
 }
-
-type Person = ann | bo | stranger
-type Class = success | temporary | permanent
 
 test "from a message's bytes, just the subscribers with a permanent failure are suspended" (
   outcomes: [(Person, Action, Class)],
@@ -26,7 +23,7 @@ test "from a message's bytes, just the subscribers with a permanent failure are 
       :permanent => "5.4.2"
     }
 
-    samples.entry("{person.name}@example.com", action.name, status)
+    samples.entry(person.address, action.name, status)
   }))
 
   var state = state_with_list()
@@ -42,8 +39,8 @@ test "a subscriber's reason is the first failure of mail that wasn't meant for s
 ) {
   var entries = List<Text>()
   for i, (addressee, reached) in failures {
-    original = addressee.map(person => "Original-Recipient: rfc822; {person.name}@example.com\r\n")
-    fields = samples.entry("{reached.name}@example.com", "failed", "5.1.1")
+    original = addressee.map(person => "Original-Recipient: rfc822; {person.address}\r\n")
+    fields = samples.entry(reached.address, "failed", "5.1.1")
     entries.push("{original else ""}{fields}Diagnostic-Code: {i}\r\n")
   }
 

@@ -1,5 +1,6 @@
 // Tries read_message by itself, with a limit that's small enough to reach.
 import server/scenarios { close, write_bytes }
+import ./samples { all_texts }
 
 with scenarios
 
@@ -50,14 +51,8 @@ fn answers_to(pieces: [[u8]]) -> Text {
   answers
 }
 
-// Every text of this many bytes that's made of a dot, CR, LF and x.
-fn all_texts(size: Int) -> List<Text> {
-  if size == 0 { return [""] }
-  all_texts(size - 1).flat_map(text => [".", "\r", "\n", "x"].map(last => text + last))
-}
-
 test "each short message is read the same way, whole or a byte at a time" {
-  input = all_texts(each(0..=5)).map(text => "{text}\r\n.\r\n").join("")
+  input = all_texts(each(0..=5), [".", "\r", "\n", "x"]).map(text => "{text}\r\n.\r\n").join("")
   scenarios.run(echo_server, () => {
     expect answers_to(input.bytes.chunks(each(1, input.size)).list()) == expected_answers(input)
   })

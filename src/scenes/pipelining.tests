@@ -1,8 +1,8 @@
 // Sends a drawn session to the real main without waiting for replies, split across reads in drawn
 // places, and compares the replies and the saved bytes with a plain model's.
 import sim
-import server/scenarios { anonymous, connect_to, write_bytes, write_bytes_until }
-import ./main
+import server/scenarios { connect_to, write_bytes, write_bytes_until }
+import ./helpers { one, pat, two, with_server }
 
 with scenarios
 
@@ -119,25 +119,20 @@ fn check_session(moves: [Move], pauses_at: fn([u8], Int) -> Bool) {
   for move in moves { model.play(move) }
   model.exchange("QUIT", "221")
 
-  settings = [
-    "--listen", "127.0.0.1:2424", "--staff", "127.0.0.1:8090", "--mailbox", "one@mag.example",
-    "--mailbox", "two@mag.example", "STAFF_TOKENS=pat:[REDACTED]",
-  ]
-  scenarios.run(main.main, settings: settings, () => {
-    pat = anonymous().with_header("authorization", "Bearer [REDACTED]")
+  with_server(() => {
     replies = replies_to(model.input, at => pauses_at(model.input, at))
     expect replies.size == model.replies.size
     for i, expected in model.replies {
       expect replies[i].starts_with(expected.start)
       if expected.message is some(message) {
-        expect pat.get("/reports/{replies[i].trim_prefix(expected.start)}").bytes() == message
+        expect pat().get("/reports/{replies[i].trim_prefix(expected.start)}").bytes() == message
       }
     }
 
     // The same bytes get the same ids, so the replies are equal and nothing more is saved.
     expect replies_to(model.input, _ => false) == replies
     messages = Set.of(model.replies.filter_map(expected => expected.message))
-    expect pat.get("/reports").int_at("reports.size") == messages.size
+    expect pat().get("/reports").int_at("reports.size") == messages.size
   })
 }
 
