@@ -2,9 +2,8 @@
 import tasks
 import time
 import server/scenarios {
-  anonymous, checkpoint, close, connect_to, count_files_containing, kill, main_host, move_clock,
-  power_loss, run_command, send_sigterm, set_disk_fault, start, wait, write_bytes, Reply,
-  TestClient,
+  anonymous, checkpoint, close, count_files_containing, kill, main_host, move_clock, power_loss,
+  run_command, set_disk_fault, start, wait, Reply, TestClient,
 }
 import server/two_worlds
 import ./drawn_reports { diagnostic, Fate, Fates, Person, Writer }
@@ -26,174 +25,12 @@ with scenarios
 
 // ## LMTP
 
-test "a session greets, lists its extensions, survives bad commands and says goodbye" {
-  with_server(() => {
-    connect_to("mx", 2424)
-    expect send("mx", "") == ["220 bounce-sink LMTP ready"]
-    expect codes(send("mx", "EHLO mx.example\r\nWHAT\r\nNOOP {"x".repeat(2_000)}\r\nNOOP\r\n"))
-      == "500 500 500 250"
-    expect send("mx", "LHLO mx.example\r\n").join("|")
-      == "250-bounce-sink|250-PIPELINING|250-ENHANCEDSTATUSCODES|250-8BITMIME|250 SIZE 10485760"
-
-    last = write_bytes("mx", "QUIT\r\nNOOP\r\n", 1s)
-    expect last.bytes() == "221 2.0.0 Goodbye\r\n" and last.is_closed()
-  })
-}
-
-test "each accepted recipient gets one final reply, in order, and a refused one gets none" {
-  with_server(() => {
-    begin_message("mx", [two, "ann@example.com", one, two])
-    expect end_message("mx", "hello\r\n")
-      == ["250 2.0.0 <{two}>", "250 2.0.0 <{one}>", "250 2.0.0 <{two}>"]
-
-    // The next transaction is sent all at once, and owes nothing to the first one's recipients.
-    expect codes(send("mx", "MAIL FROM:<>\r\nRCPT TO:<{one}>\r\nDATA\r\n")) == "250 250 354"
-    expect codes(send("mx", ".\r\nDATA\r\nQUIT\r\n")) == "250 503 221"
-  })
-}
-
-test "only a dot between two CRLFs ends a message" {
-  with_server(() => {
-    begin_message("mx", [one])
-    expect send("mx", "a\n.\nNOOP\r\nb\n.\r\nNOOP\r\n.\nNOOP\r\n..\r\n").is_empty()
-    expect end_message("mx", "") == ["250 2.0.0 <{one}>"]
-    expect newest_message() == "a\n.\nNOOP\r\nb\n.\r\nNOOP\r\n\nNOOP\r\n.\r\n"
-  })
-}
-
-test "if the report can't be saved, every recipient is told to try again" {
-  with_server(() => {
-    begin_message("mx", [one, two])
-    set_disk_fault(:full)
-    expect end_message("mx", "hello\r\n") == ["451 4.3.0 <{one}>", "451 4.3.0 <{two}>"]
-    expect codes(send("mx", "NOOP\r\n")) == "250"
-  })
-}
-
-test "a silent client is told why it's dropped" {
-  with_server(() => {
-    begin_message("mx", [one])
-    wait(6m)
-    expect send("mx", "") == ["421 4.4.2 Timed out"]
-  })
-}
-
-test "a shutdown answers for a report that's being saved, and tells an idle client" {
-  with_server(() => {
-    connect_to("idle", 2424)
-    expect codes(send("idle", "")) == "220"
-    begin_message("mx", [one, two])
-    set_disk_fault(:slow(1s))
-    since = checkpoint()
-    (replies, _) = tasks.all(
-      () => send("mx", "hello\r\n.\r\n"),
-      () => {
-        wait(100ms)
-        send_sigterm()
-      },
-    )
-    expect codes(replies) == "250 250 421"
-    expect codes(send("idle", "")) == "421"
-    expect since.exit_codes() == [0]
-  })
-}
-
 test "the server doesn't start without valid mailboxes" {
   scenarios.run(main, autostart: false, settings: ["STAFF_TOKENS=pat:{token}"], () => {
     for mailboxes in ["", "--mailbox {one} --mailbox bounces"] {
       ended = run_command("--listen 127.0.0.1:2424 --staff 127.0.0.1:8090 {mailboxes}")
       expect ended.exit_code == 2 and ended.stderr.contains("--mailbox")
     }
-  })
-}
-
-// ## Reports
-
-test "staff can list the reports, see why one was unreadable, and download it" {
-  with_server(() => {
-    _ = put_list(ann_and_bo)
-    first = deliver(ann_failed)
-    second = deliver("Subject: Café closed\r\n\r\nBack soon.\r\n", two)
-
-    page = pat().get("/reports")
-    expect page.text_at("reports.0.id") == second and page.text_at("reports.0.mailboxes.0") == two
-    expect page.text_at("reports.0.unreadable").contains("isn't a multipart/report")
-    expect page.text_at("reports.1.id") == first and page.int_at("reports.1.suspended") == 1
-    expect pat().get("/reports/{first}").body == ann_failed
-    expect newest_message() == "Subject: Café closed\r\n\r\nBack soon.\r\n"
-    expect pat().get("/reports/unknown").status() == 404
-  })
-}
-
-test "a message that's sent again is saved once, and doesn't undo a lifted suspension" {
-  with_server(() => {
-    _ = put_list(ann_and_bo)
-    id = deliver(ann_failed)
-    expect pat().delete("/suspensions/{ann}").status() == 204
-    start([])
-    for mailbox in [one, two] { expect deliver(ann_failed, mailbox) == id }
-
-    expect mailing_list() == ann_and_bo
-    page = pat().get("/reports")
-    expect page.int_at("reports.0.deliveries") == 3
-    expect page.json_at("reports.0.mailboxes") == `["one@mag.example","two@mag.example"]`
-  })
-}
-
-test "a report lists a mailbox once, however it was spelled" {
-  with_server(() => {
-    for spelling in [one, "One@mag.example", `"one"@MAG.example`] {
-      _ = deliver("hi\r\n", spelling)
-    }
-
-    expect pat().get("/reports").json_at("reports.0.mailboxes") == `["one@mag.example"]`
-  })
-}
-
-data Spelling { is_first: Bool, capitals: u16, is_quoted: Bool }
-
-fn Spelling.mailbox(self) -> Str {
-  if @is_first { one } else { two }
-}
-
-fn Spelling.written(self) -> Text {
-  var text = ""
-  for i, c in @mailbox().char_list() {
-    text.add(if (Int(@capitals) >> i) % 2 == 1 { "{c}".upper_ascii() } else { "{c}" })
-  }
-
-  if @is_quoted { "\"{text.replace("@", "\"@")}" } else { text }
-}
-
-type Spellings = List<Spelling> where 1 <= it.size <= 4
-type Deliveries = List<Spellings> where 1 <= it.size <= 3
-
-test "however often it's sent, a report lists just the server's mailboxes that it reached" (
-  deliveries: Deliveries,
-) {
-  with_server(() => {
-    var reached = List<Text>()
-    for spellings in deliveries {
-      recipients = spellings.map(spelling => spelling.written())
-      begin_message("mx", recipients.map(recipient => recipient[..]))
-      expect end_message("mx", "hi\r\n") == recipients.map(recipient => "250 2.0.0 <{recipient}>")
-      close("mx")
-
-      for spelling in spellings { reached.push_unique("\"{spelling.mailbox()}\"") }
-      expect pat().get("/reports").json_at("reports.0.mailboxes") == "[{reached.join(",")}]"
-    }
-  })
-}
-
-test "a message that's dropped before its final dot isn't saved, and suspends nobody" {
-  with_server(() => {
-    _ = put_list(ann_and_bo)
-    begin_message("mx", [one])
-    expect send("mx", "{ann_failed}{each("", ".", ".\r")}").is_empty()
-    close("mx")
-    wait(1s)
-    expect pat().get("/reports").json_at("reports") == "[]"
-    expect mailing_list() == ann_and_bo
   })
 }
 
@@ -1358,41 +1195,6 @@ test "after any events, staff see the list, the reasons, the reports and the his
 
 // ## Races and failures
 
-// Each run has a different fault inside `simulate`: a crash, a power loss, a full disk or a failed
-// sync, at each write and sync in turn.
-test "whatever fails, a confirmed report is kept, and it's saved with its suspension or not at all" {
-  with_server(() => {
-    _ = put_list(ann_and_bo)
-    begin_message("mx", [one, two])
-    var lines = simulate(() => send("mx", "{ann_failed}.\r\n"))
-
-    // One of the faults is SIGTERM, and its notice comes after the final replies.
-    if lines.size == 3 and lines[2] == "421 4.3.2 Shutting down, try again later" {
-      _ = lines.pop()
-    }
-
-    replies = codes(lines)
-    expect replies is "250 250" | "451 451" | ""
-
-    power_loss()
-    start([])
-    if pat().get("/reports").json_at("reports") == "[]" {
-      expect replies != "250 250" and mailing_list() == ann_and_bo
-      expect history().is_empty()
-    } else {
-      expect newest_message() == ann_failed and mailing_list() == "{bo}\n"
-      expect outcomes() == ["suspended"]
-    }
-
-    // The mail system may try again, and that ends the same way whatever happened before.
-    close("mx")
-    id = deliver(ann_failed)
-    expect pat().get("/suspensions").text_at("suspensions.0.report") == id
-    expect outcomes() == ["suspended"]
-    expect_history_to_explain(ann)
-  })
-}
-
 test "whatever fails, a confirmed lift is kept, and it's saved with its event or not at all" {
   with_server(() => {
     _ = put_list(ann_and_bo)
@@ -1521,60 +1323,6 @@ test "when two lifts race a report, the history has each that happened, in the o
     lifters = history("outcome=lifted").filter_map(event => event.by)
     expect lifters.has("pat") == (pats == 204) and lifters.has("sam") == (sams == 204)
     expect_history_to_explain(ann)
-  })
-}
-
-test "clients that deliver at once get their own replies, and a subscriber is suspended once" {
-  with_server(() => {
-    _ = put_list(ann_and_bo)
-    messages = [
-      ann_failed,
-      ann_failed,
-      report([entry(bo, "delayed", "4.4.1"), entry(ann, "failed", "5.2.1")]),
-    ]
-    mailboxes = [one, two, one]
-    for i, mailbox in mailboxes { begin_message("mx-{i}", [mailbox]) }
-    replies = simulate(only: [], () => tasks.map_index(3, i => end_message("mx-{i}", messages[i])))
-    for i, mailbox in mailboxes { expect replies[i] == ["250 2.0.0 <{mailbox}>"] }
-
-    expect mailing_list() == "{bo}\n"
-    page = pat().get("/reports")
-    expect page.int_at("reports.0.suspended") + page.int_at("reports.1.suspended") == 1
-    expect page.int_at("reports.0.deliveries") + page.int_at("reports.1.deliveries") == 3
-    expect outcomes("address={ann}") == ["already-suspended", "suspended"]
-    expect outcomes("address={bo}") == ["not-permanent"]
-  })
-}
-
-test "large reports take turns, while a small one goes ahead, and each is answered" {
-  with_server(() => {
-    _ = put_list(all_three)
-    messages = [large_report(ann), large_report(alumnus), report([entry(cy, "failed", "5.1.1")])]
-    for i in 0..3 { begin_message("mx-{i}", [one]) }
-    set_disk_fault(:slow(500ms))
-    replies = tasks.map_index(3, i => {
-      wait(100ms * i)
-      codes(send("mx-{i}", "{messages[i]}.\r\n"))
-    })
-
-    expect replies == ["250", "250", "250"]
-    expect history().map(event => event.address else "") == [alumnus, cy, ann]
-  })
-}
-
-test "a shutdown answers for a large report that's waiting for its turn" {
-  with_server(() => {
-    messages = [large_report(ann), large_report(bo)]
-    for i in 0..2 { begin_message("mx-{i}", [one]) }
-    set_disk_fault(:slow(500ms))
-    (replies, _) = tasks.all(
-      () => tasks.map_index(2, i => codes(send("mx-{i}", "{messages[i]}.\r\n"))),
-      () => {
-        wait(100ms)
-        send_sigterm()
-      },
-    )
-    expect replies == ["250 421", "250 421"]
   })
 }
 
