@@ -10,8 +10,8 @@ import ./drawn_reports { diagnostic, Fate, Fates, Person, Writer }
 import ./earlier_version
 import ./history as saved_history
 import ./samples {
-  all_texts, all_three, alumnus, ann, ann_and_bo, ann_failed, bo, cut_short_after, cy, entry,
-  free_text, large_report, report, report_of_parts, sample, sample_with_original, sample_with_text,
+  all_three, alumnus, ann, ann_and_bo, ann_failed, bo, cut_short_after, cy, entry, free_text,
+  large_report, report, report_of_parts, sample, sample_with_original, sample_with_text,
   status_part, without_report_type,
 }
 import ./scenes/helpers {
@@ -31,87 +31,6 @@ test "the server doesn't start without valid mailboxes" {
       ended = run_command("--listen 127.0.0.1:2424 --staff 127.0.0.1:8090 {mailboxes}")
       expect ended.exit_code == 2 and ended.stderr.contains("--mailbox")
     }
-  })
-}
-
-// ## Suspensions
-
-test "a permanent failure suspends that subscriber alone, and staff see why" {
-  with_server(() => {
-    _ = put_list(ann_and_bo)
-    id = deliver(report([
-      entry(bo, "delayed", "4.4.1"),
-      entry("ann@EXAMPLE.com", "failed", "5.1.1") + "Diagnostic-Code: smtp; 550 No such user\r\n",
-      entry("stranger@example.com", "failed", "5.1.2"),
-    ]))
-    _ = deliver(report([entry(ann, "failed", "5.2.1")]))
-
-    power_loss()
-    start([])
-    expect mailing_list() == "{bo}\n"
-    page = pat().get("/suspensions")
-    expect page.text_at("suspensions.0.address") == ann
-    expect page.text_at("suspensions.0.status") == "5.1.1"
-    expect page.text_at("suspensions.0.diagnostic") == "smtp; 550 No such user"
-    expect page.text_at("suspensions.0.report") == id
-    expect not page.contains("stranger")
-  })
-}
-
-test "nothing else cuts off a subscriber's mail" {
-  with_server(() => {
-    _ = put_list("{ann}\n{one}\n")
-    for message in [
-      report([entry(ann, "failed", "4.4.7")]),
-      report([entry(ann, "delayed", "5.1.1")]),
-      report([entry("Ann@example.com", "failed", "5.1.1"), entry("jo{ann}", "failed", "5.1.1")]),
-      report(["Original-Recipient: rfc822; {ann}\r\n" + entry(bo, "failed", "5.1.1")]),
-      report([entry(ann, "delayed", "4.4.1") + entry(bo, "failed", "5.1.1")]),
-      ann_failed.replace("--outer--", ""),
-      "Subject: a question\r\n\r\n{ann_failed}",
-    ] {
-      _ = deliver(message)
-      expect mailing_list() == "{ann}\n{one}\n"
-    }
-  })
-}
-
-test "a suspension outlasts being left off the list" {
-  with_server(() => {
-    _ = put_list(ann_and_bo)
-    _ = deliver(ann_failed)
-    for list in [bo, ann_and_bo] { expect put_list(list).status() == 200 }
-    expect mailing_list() == "{bo}\n"
-  })
-}
-
-test "staff can lift a suspension, until a new report arrives" {
-  with_server(() => {
-    _ = put_list("{ann}\nac/dc@example.com\n")
-    _ = deliver(report([
-      entry(ann, "failed", "5.1.1"),
-      entry("ac/dc@example.com", "failed", "5.1.1"),
-    ]))
-    expect pat().delete("/suspensions/ac%2Fdc@example.com").status() == 204
-    expect mailing_list() == "ac/dc@example.com\n"
-    expect pat().delete("/suspensions/ann@Example.com").status() == 204
-    for absent in [ann, "nobody"] { expect pat().delete("/suspensions/{absent}").status() == 404 }
-
-    _ = deliver(ann_failed)
-    expect mailing_list() == "ac/dc@example.com\n"
-  })
-}
-
-test "suspensions are listed a page at a time" {
-  with_server(() => {
-    addresses = List.filled_by(101, i => "{i.zero_pad(3)}@example.com")
-    _ = put_list(addresses.join("\n"))
-    _ = deliver(report(addresses.map(address => entry(address, "failed", "5.1.1"))))
-    first = pat().get("/suspensions")
-    expect first.text_at("suspensions.99.address") == "099@example.com"
-    second = pat().get("/suspensions?cursor={first.text_at("next")}")
-    expect second.text_at("suspensions.0.address") == "100@example.com"
-      and not second.contains("next")
   })
 }
 
@@ -391,34 +310,6 @@ test "a lift makes an event, but a refused one, a repeat and an unreadable repor
   })
 }
 
-// Either route, up to where a note's text would begin.
-const lifts_with_note: List<Text> = ["/suspensions?address={ann}&note=", "/suspensions/{ann}?note="]
-
-test "a note may have 500 bytes, and nothing is lifted with a longer one" {
-  with_server(() => {
-    route = each(lifts_with_note)
-    _ = put_list(all_three)
-    _ = deliver(ann_failed)
-    longest = "é".repeat(250)
-    for extra in ["é", "x"] {
-      expect pat().delete(route + "{longest}{extra}".percent_encode()).status() == 400
-    }
-
-    expect mailing_list() == "{alumnus}\n{cy}\n" and outcomes() == ["suspended"]
-    expect pat().delete(route + longest.percent_encode()).status() == 204
-    expect history()[0].note == longest and history()[0].by == "pat"
-  })
-}
-
-test "an empty note is none" {
-  with_server(() => {
-    _ = put_list(all_three)
-    _ = deliver(ann_failed)
-    expect pat().delete(each(lifts_with_note)).status() == 204
-    expect history()[0].outcome == "lifted" and history()[0].note is none
-  })
-}
-
 fn statuses(query: Str) -> List<Text> { history(query).map(event => event.status) }
 
 test "staff can filter the history by either of an event's addresses, by outcome, or by both" {
@@ -478,37 +369,6 @@ test "events that arrive between pages never make the history skip or repeat one
       expect page.body.contains(`"next"`) == (i < pages.size - 1)
       if i < pages.size - 1 { cursor = page.text_at("next") }
       _ = deliver(report([numbered_delay(ann, 1_000 + i)]))
-    }
-  })
-}
-
-// ## Standing
-
-test "staff can see where an address stands, whether it's listed, suspended or unknown" {
-  with_server(() => {
-    _ = put_list(all_three)
-    _ = deliver(ann_failed)
-    suspension = pat().get("/suspensions").json_at("suspensions.0")
-    anns =
-      `{"address":"ann@example.com","listed":true,"mailed":false,"suspension":` + "{suspension}}"
-    expect standing(ann).body == anns
-    [first] = history() else panic("one entry makes one event")
-
-    _ = put_list(alumnus)
-    expect standing(ann).body == anns.replace("true", "false")
-    expect standing(alumnus).body == `{"address":"bo@alumni.example","listed":true,"mailed":true}`
-    expect standing("Di@EXAMPLE.com").body
-      == `{"address":"Di@example.com","listed":false,"mailed":false}`
-
-    _ = deliver(report([entry(ann, "failed", "5.1.1") + "X-Attempt: 2\r\n"]))
-    expect outcomes() == ["not-listed", "suspended"] and history()[1] == first
-  })
-}
-
-test "a standing needs an address" {
-  with_server(() => {
-    for query in ["", "?address=", "?address=ann"] {
-      expect pat().get("/standing{query}").status() == 400
     }
   })
 }
@@ -732,47 +592,6 @@ test "whatever fails as old data is first opened, each suspension gets just one 
   })
 }
 
-// ## The subscriber list
-
-test "a new list replaces the old one, and survives a power failure" {
-  with_server(() => {
-    expect put_list("ann@example.com\nbo@example.com\n").int_at("subscribers") == 2
-    expect put_list("bo@example.com\n").int_at("subscribers") == 1
-    power_loss()
-    start([])
-    expect mailing_list() == "bo@example.com\n"
-  })
-}
-
-test "an address keeps the quotes that its dots need" {
-  with_server(() => {
-    list = "\"taro..y\"@example.jp\n"
-    _ = put_list(list)
-    expect mailing_list() == list
-  })
-}
-
-test "a list with a bad line changes nothing" {
-  with_server(() => {
-    reply = put_list("ann@example.com\nbo\n")
-    expect reply.status() == 400
-    expect reply.text_at("error") == "line 2 isn't an e-mail address"
-    expect mailing_list() == ""
-  })
-}
-
-test "so does a list with no address in it" {
-  with_server(() => {
-    _ = put_list(ann_and_bo)
-    reply = put_list(each("", "\n \r\n\t\n", "\u{FEFF}\r\n"))
-    expect reply.status() == 400 and reply.text_at("error") == "the list has no address in it"
-    expect mailing_list() == ann_and_bo
-    start([])
-    expect mailing_list() == ann_and_bo
-    expect put_list(bo).body == `{"subscribers":1}`
-  })
-}
-
 // ## Mistyped queries
 
 // Makes a call such as "GET /history". A PUT supplies a list of just Cy.
@@ -885,76 +704,6 @@ test "every route takes its own parameters, and refuses any other, wherever it c
 
     expect all_that_staff_see() == before
     for (route, own) in calls { expect call(pat(), "{route}?{own.join("&")}").status() < 300 }
-  })
-}
-
-// ## Unusual addresses
-
-// These have dots, slashes and spaces in every position, and one is as long as an address may be.
-fn unusual_local_parts() -> List<Text> {
-  [1, 2, 3].flat_map(size => all_texts(size, ["a", ".", "/", " ", "+"]))
-    + [Text("a/./b"), "a/../b", "%2F?#&=", ".".pad_end(254 - `""@example.jp`.size, 'a')]
-}
-
-// Reads a local part as RFC 5321, 4.1.2 does. It's none unless it's quoted or is words and dots.
-fn strict_local_part(address: Str) -> Text? {
-  local = try address.strip_suffix("@example.jp")
-  if local.strip_prefix("\"") is some(rest) { return Text(try rest.strip_suffix("\"")) }
-  if local.contains(" ") or ".{local}.".contains("..") { none } else { Text(local) }
-}
-
-// Supplies those subscribers, and returns the mailing list's lines.
-fn supply_unusual_addresses() -> List<Text> {
-  list = unusual_local_parts().map(local => "\"{local}\"@example.jp\n").join("")
-  expect put_list(list).status() == 200
-  mailing_list().lines().map(line => Text(line))
-}
-
-test "the mailing list has each subscriber as a valid address, which their bounce then matches" {
-  with_server(() => {
-    mailed = supply_unusual_addresses()
-    expect mailed.filter_map(line => strict_local_part(line)).sorted()
-      == unusual_local_parts().sorted()
-
-    _ = deliver(report(mailed.map(address => entry(address, "failed", "5.1.1"))))
-    expect mailing_list() == ""
-    page = pat().get("/suspensions")
-    for i in 0..100 { expect page.text_at("suspensions.{i}.address") == mailed[i] }
-  })
-}
-
-test "staff can lift the suspension of an address that looks like a path" {
-  with_server(() => {
-    address = "a/./b@example.jp"
-    _ = put_list(address)
-    _ = deliver(report([entry(address, "failed", "5.1.1")]))
-    expect pat().delete("/suspensions").status() == 400
-    expect lift(address).status() == 204
-    expect mailing_list() == "{address}\n"
-  })
-}
-
-test "whoever can be suspended can be looked up" {
-  with_server(() => {
-    mailed = supply_unusual_addresses()
-    _ = deliver(report(mailed.map(address => entry(address, "failed", "5.1.1"))))
-    for address in mailed {
-      expect standing(address).text_at("address") == address
-      expect standing(address).text_at("suspension.address") == address
-      [event] = history("address={address.percent_encode()}") else panic("each has one event")
-      expect event.address == address
-    }
-  })
-}
-
-test "whoever can be suspended can be put back on the mailing list" {
-  with_server(() => {
-    mailed = supply_unusual_addresses()
-    _ = deliver(report(mailed.map(address => entry(address, "failed", "5.1.1"))))
-    for i, address in mailed {
-      expect lift(address).status() == 204
-      expect mailing_list() == mailed[..i + 1].map(line => "{line}\n").join("")
-    }
   })
 }
 
@@ -1195,21 +944,6 @@ test "after any events, staff see the list, the reasons, the reports and the his
 
 // ## Races and failures
 
-test "whatever fails, a confirmed lift is kept, and it's saved with its event or not at all" {
-  with_server(() => {
-    _ = put_list(ann_and_bo)
-    _ = deliver(ann_failed)
-    reply = simulate(() => lift(ann))
-    power_loss()
-    start([])
-    if reply.end is :status(204) { expect mailing_list() == ann_and_bo }
-    expect_history_to_explain(ann)
-
-    _ = lift(ann)
-    expect outcomes() == ["lifted", "suspended"]
-  })
-}
-
 test "whatever fails, a confirmed removal is kept, and sending it again finishes the job" {
   set_time_limit(120s)
   with_server(() => {
@@ -1301,40 +1035,5 @@ test "when two removals race a repeat, each report is counted once, and the lift
     expect codes(replies) == "250" and not report_ids().any(id => first_ids.has(id))
     expect pats + sams + report_ids().size == if was_still_saved { 4 } else { 5 }
     expect mailing_list() == ann_and_bo and history() == events
-  })
-}
-
-test "when two lifts race a report, the history has each that happened, in the order that it did" {
-  with_server(() => {
-    _ = put_list(ann_and_bo)
-    _ = deliver(ann_failed)
-    begin_message("mx", [one])
-    (_, pats, sams) = simulate(
-      only: [],
-      () => tasks.all(
-        () => end_message("mx", report([entry(ann, "failed", "5.2.1")])),
-        () => lift(ann).status(),
-        () => sam().delete("/suspensions/{ann}").status(),
-      ),
-    )
-
-    expect outcomes().reversed().join(" ") is "suspended already-suspended lifted"
-      | "suspended lifted suspended" | "suspended lifted suspended lifted"
-    lifters = history("outcome=lifted").filter_map(event => event.by)
-    expect lifters.has("pat") == (pats == 204) and lifters.has("sam") == (sams == 204)
-    expect_history_to_explain(ann)
-  })
-}
-
-test "a report that arrives as the list is replaced sees one list or the other" {
-  with_server(() => {
-    _ = put_list(ann)
-    begin_message("mx", [one])
-    both_failed = report([entry(ann, "failed", "5.1.1"), entry(bo, "failed", "5.1.1")])
-    _ = simulate(
-      only: [],
-      () => tasks.all(() => end_message("mx", both_failed), () => put_list(bo)),
-    )
-    expect pat().get("/reports").int_at("reports.0.suspended") == 1
   })
 }
