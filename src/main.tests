@@ -2,12 +2,11 @@
 import tasks
 import time
 import server/scenarios {
-  anonymous, checkpoint, close, count_files_containing, kill, main_host, move_clock, power_loss,
+  anonymous, checkpoint, close, count_files_containing, main_host, move_clock, power_loss,
   run_command, set_disk_fault, start, wait, Reply, TestClient,
 }
 import server/two_worlds
 import ./drawn_reports { diagnostic, Fate, Fates, Person, Writer }
-import ./earlier_version
 import ./history as saved_history
 import ./samples {
   all_three, alumnus, ann, ann_and_bo, ann_failed, bo, cut_short_after, cy, entry, free_text,
@@ -15,10 +14,9 @@ import ./samples {
   status_part, without_report_type,
 }
 import ./scenes/helpers {
-  begin_message, clear_out, codes, deliver, deliver_many, end_message, events_in,
-  expect_history_to_explain, far_future, history, last_received, lift, mailing_list, newest_message,
-  one, outcomes, pat, put_list, report_ids, sam, send, server_settings, standing, token, two,
-  with_server, SeenEvent,
+  begin_message, clear_out, codes, deliver, deliver_many, end_message, expect_history_to_explain,
+  far_future, history, last_received, lift, mailing_list, newest_message, one, outcomes, pat,
+  put_list, report_ids, sam, send, standing, token, two, with_server, SeenEvent,
 }
 
 with scenarios
@@ -198,181 +196,6 @@ test "an enclosed report isn't read, though a line of its text begins with a sta
   })
 }
 
-// ## History
-
-const seven_entries = report([
-  entry(ann, "Delayed", "4.4.1"),
-  entry(ann, "failed", "5.1.1"),
-  entry(ann, "failed", "5.2.1"),
-  "Original-Recipient: rfc822; {alumnus}\r\n" + entry(cy, "failed", "5.7.1"),
-  entry("CY@Example.COM", "failed", "5.1.1"),
-  entry("/G=Di/", "failed", "5.1.1").replace("rfc822", "x400"),
-  entry(cy, "failed", "4.4.7"),
-])
-
-test "each entry makes an event, which says what came of it" {
-  with_server(() => {
-    _ = put_list(all_three)
-    id = deliver(seven_entries)
-    expect pat().get("/reports").int_at("reports.0.suspended") == 1
-
-    failed = SeenEvent {
-      at: last_received(),
-      outcome: "",
-      action: "failed",
-      status: "5.1.1",
-      report: id,
-    }
-
-    expect history() == [
-      SeenEvent { ..failed, outcome: "not-permanent", address: cy, status: "4.4.7" },
-      SeenEvent { ..failed, outcome: "no-address" },
-      SeenEvent { ..failed, outcome: "not-listed", address: "CY@example.com" },
-      SeenEvent { ..failed, outcome: "forwarded", address: cy, original: alumnus, status: "5.7.1" },
-      SeenEvent { ..failed, outcome: "already-suspended", address: ann, status: "5.2.1" },
-      SeenEvent { ..failed, outcome: "suspended", address: ann },
-      SeenEvent {
-        ..failed,
-        outcome: "not-permanent",
-        address: ann,
-        action: "delayed",
-        status: "4.4.1",
-      },
-    ]
-  })
-}
-
-test "an event's addresses are written as staff get them, and its diagnostic is cut short" {
-  with_server(() => {
-    _ = deliver(report([
-      entry("a..b@EXAMPLE.com", "failed", "5.1.1")
-        + "Original-Recipient: rfc822; <.c@example.com>\r\n"
-        + "Diagnostic-Code: {"x".repeat(1_001)}\r\n",
-    ]))
-    [event] = history() else panic("one entry makes one event")
-    expect event.address == `"a..b"@example.com` and event.original == `".c"@example.com`
-    expect event.diagnostic == "x".repeat(1_000)
-  })
-}
-
-test "the last event that was made comes first, even if the clock goes back" {
-  with_server(() => {
-    _ = deliver(report([entry(ann, "delayed", "4.4.1")]))
-    move_clock(-2h)
-    start([])
-    _ = deliver(ann_failed)
-    [later, earlier] = history() else panic("two entries make two events")
-    expect later.status == "5.1.1" and later.at < earlier.at
-  })
-}
-
-test "a lift makes an event, but a refused one, a repeat and an unreadable report make none" {
-  with_server(() => {
-    _ = put_list(all_three)
-    full = report([entry(ann, "failed", "5.2.2") + "Diagnostic-Code: smtp; 552 full\r\n"])
-    first = SeenEvent {
-      report: deliver(full),
-      at: last_received(),
-      outcome: "suspended",
-      address: ann,
-      action: "failed",
-      status: "5.2.2",
-      diagnostic: "smtp; 552 full",
-    }
-
-    wait(1m)
-    for status in [204, 404] {
-      expect sam().delete("/suspensions/ann%40example.com?note=She%20phoned").status() == status
-    }
-
-    wait(1m)
-    for message in [full, "hello\r\n"] { _ = deliver(message) }
-    id = deliver(ann_failed)
-
-    events = history()
-    [second, lifted, _] = events else panic("there are three events")
-    expect second
-      == SeenEvent { ..first, at: last_received(), status: "5.1.1", diagnostic: none, report: id }
-    expect lifted == SeenEvent {
-      ..first,
-      at: lifted.at,
-      outcome: "lifted",
-      action: none,
-      by: "sam",
-      note: "She phoned",
-    }
-
-    expect events[2] == first and first.at < lifted.at < second.at
-
-    if each(true, false) { kill() } else { power_loss() }
-    start([])
-    expect history() == events
-  })
-}
-
-fn statuses(query: Str) -> List<Text> { history(query).map(event => event.status) }
-
-test "staff can filter the history by either of an event's addresses, by outcome, or by both" {
-  with_server(() => {
-    _ = put_list(all_three)
-    _ = deliver(seven_entries)
-    expect outcomes("address={alumnus}") == ["forwarded"]
-    expect statuses("address=cy@EXAMPLE.com") == ["4.4.7", "5.7.1"]
-    expect statuses("outcome=not-permanent") == ["4.4.7", "4.4.1"]
-    expect statuses("address={alumnus}&outcome=forwarded&cursor=") == ["5.7.1"]
-
-    [delay] = history("address={ann}&outcome=not-permanent") else panic("Ann has one delay")
-    expect delay.status == "4.4.1" and delay.action == "delayed"
-    for query in ["outcome=lifted", "address=di@example.com", "address=ann@example.co"] {
-      expect pat().get("/history?{query}").body == `{"events":[]}`
-    }
-  })
-}
-
-test "an entry with no address is found by its original recipient" {
-  with_server(() => {
-    _ = deliver(report(["Original-Recipient: rfc822; {ann}\r\n" + entry("di", "failed", "5.1.1")]))
-    [event] = history("address={ann}") else panic("one entry makes one event")
-    expect event.outcome == "no-address" and event.address is none and event.original == ann
-  })
-}
-
-test "a filter that isn't an address or an outcome is refused" {
-  with_server(() => {
-    for query in ["outcome=bounced", "outcome=not_listed", "outcome=", "address=ann", "address="] {
-      expect pat().get("/history?{query}").status() == 400
-    }
-  })
-}
-
-fn numbered_delay(address: Str, number: Int) -> Text {
-  entry(address, "delayed", "4.4.1") + "Diagnostic-Code: smtp; {number}\r\n"
-}
-
-// Each of the 250 numbers has an entry for Ann and one for Bo, and a filter keeps one or both.
-test "events that arrive between pages never make the history skip or repeat one" {
-  with_server(() => {
-    is_only_ann = each(true, false)
-    people: List<Text> = if is_only_ann { [ann] } else { [ann, alumnus] }
-    filter = "{if is_only_ann { "address={ann}" } else { "" }}{each("", "&outcome=not-permanent")}"
-    _ = put_list(all_three)
-    numbers = List.filled_by(250, i => i + 1)
-    _ = deliver(report(numbers.flat_map(n => [numbered_delay(ann, n), numbered_delay(alumnus, n)])))
-
-    expected = numbers.flat_map(n => people.map(person => "{person} smtp; {n}")).reversed()
-    pages = expected.chunks(100).list()
-    var cursor = ""
-    for i, lines in pages {
-      page = pat().get("/history?{filter}&cursor={cursor}")
-      expect events_in(page).map(event => "{event.address else ""} {event.diagnostic else ""}")
-        == lines
-      expect page.body.contains(`"next"`) == (i < pages.size - 1)
-      if i < pages.size - 1 { cursor = page.text_at("next") }
-      _ = deliver(report([numbered_delay(ann, 1_000 + i)]))
-    }
-  })
-}
-
 // ## Clearing out reports
 
 const last_delay = report([entry(bo, "delayed", "4.4.7")])
@@ -505,90 +328,6 @@ test "a removed message leaves the disk within a day" {
     expect clear_out(b.received).int_at("removed") == 1
     wait(24h)
     expect count_files_containing(free_text) == 0
-  })
-}
-
-// ## Data from before there was a history
-
-fn either_version() -> u8 {
-  if Env.args() != ["earlier"] { return main() }
-  earlier_version.save_report() catch _ { return 1 }
-  0
-}
-
-// The server isn't running yet when the scenario begins.
-fn with_old_data(scenario: fn()) {
-  scenarios.run(
-    either_version,
-    autostart: false,
-    settings: server_settings.map(setting => setting[..]),
-    () => {
-      expect run_command("earlier").exit_code == 0
-      scenario()
-    },
-  )
-}
-
-fn old_event(address: Str) -> SeenEvent {
-  SeenEvent {
-    at: standing(address).text_at("suspension.since"),
-    outcome: "suspended",
-    address,
-    action: "failed",
-    status: "5.1.1",
-    report: earlier_version.report_id,
-  }
-}
-
-test "each old suspension shows as one event, which stays after it's lifted" {
-  with_old_data(() => {
-    start([])
-    old_events = [old_event(cy), old_event(ann)]
-    expect history() == old_events and mailing_list() == "{alumnus}\n"
-    start([])
-    expect history() == old_events
-    expect deliver(earlier_version.message) == earlier_version.report_id
-    expect history() == old_events
-
-    expect lift(ann).status() == 204
-    events = history()
-    expect events[0].outcome == "lifted" and events[0].address == ann and events[1..] == old_events
-    start([])
-    expect history() == events
-  })
-}
-
-test "an old suspension for someone else's failure stays, and once lifted it doesn't come back" {
-  with_old_data(() => {
-    start([])
-    expect standing(ann).text_at("suspension.status") == "5.1.1"
-    expect history("address={ann}") == [old_event(ann)]
-    expect lift(ann).status() == 204
-    expect deliver(earlier_version.message) == earlier_version.report_id
-    expect mailing_list() == "{ann}\n{alumnus}\n"
-  })
-}
-
-test "an old report can be removed once its suspensions are lifted" {
-  with_old_data(() => {
-    start([])
-    for (address, removed) in [(ann, 0), (cy, 1)] {
-      expect lift(address).status() == 204
-      expect clear_out(far_future).int_at("removed") == removed
-    }
-
-    _ = deliver(earlier_version.message)
-    expect mailing_list() == all_three
-  })
-}
-
-test "whatever fails as old data is first opened, each suspension gets just one event" {
-  set_time_limit(120s)
-  with_old_data(() => {
-    simulate(() => start([]))
-    power_loss()
-    start([])
-    expect history() == [old_event(cy), old_event(ann)]
   })
 }
 

@@ -4,10 +4,10 @@ import server/rules
 import server/saved_state
 import server/saved_state_disk
 import server/store
-import ./address { Address }
-import ./delivery_status { Action }
-import ./samples { entry, report }
-import ./state { Message, Report, Subscriber }
+import ../address { Address }
+import ../delivery_status { Action }
+import ../samples { entry, report }
+import ../state { Message, Report, Subscriber }
 
 data Entry { recipient: Address?, action: Action, status: Text, diagnostic: Text? }
 data Suspension { since: Moment, report_id: Text, entry: Entry }
