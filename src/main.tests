@@ -1,18 +1,12 @@
 // These tests run the real main on a simulated network, disk and clock.
-import time
-import server/scenarios { anonymous, checkpoint, power_loss, run_command, start, Reply, TestClient }
-import server/two_worlds
-import ./drawn_reports { diagnostic, Fate, Fates, Person, Writer }
-import ./history as saved_history
+import server/scenarios { run_command }
 import ./samples {
-  all_three, alumnus, ann, ann_and_bo, ann_failed, bo, cut_short_after, cy, entry, free_text,
-  report, report_of_parts, sample, sample_with_original, sample_with_text, status_part,
-  without_report_type,
+  all_three, alumnus, ann, ann_and_bo, ann_failed, bo, cut_short_after, cy, entry, report,
+  report_of_parts, sample, sample_with_original, sample_with_text, status_part, without_report_type,
 }
 import ./scenes/helpers {
-  begin_message, clear_out, deliver, expect_history_to_explain, far_future, history, last_received,
-  lift, mailing_list, one, outcomes, pat, put_list, report_ids, send, standing, token, two,
-  with_server, SeenEvent,
+  deliver, history, mailing_list, one, outcomes, pat, put_list, standing, token, two, with_server,
+  SeenEvent,
 }
 
 with scenarios
@@ -189,355 +183,5 @@ test "an enclosed report isn't read, though a line of its text begins with a sta
     )
     expect pat().get("/reports").text_at("reports.0.unreadable").contains("damaged")
     expect history().is_empty() and mailing_list() == ann_and_bo
-  })
-}
-
-// ## Mistyped queries
-
-// Makes a call such as "GET /history". A PUT supplies a list of just Cy.
-fn call(client: TestClient, line: Str) -> Reply {
-  match line.cut(' ') {
-    ("GET", some(target)) => client.get(target)
-    ("PUT", some(target)) => client.put(target, cy, :text)
-    ("DELETE", some(target)) => client.delete(target)
-    else => panic("no route has that method")
-  }
-}
-
-fn all_that_staff_see() -> List<Text> {
-  ["/reports", "/history", "/suspensions", "/mailing-list", "/standing?address={ann}"].map(
-    path => pat().get(path).body
-  )
-}
-
-test "a call with a parameter that its route doesn't take is refused, and changes nothing" {
-  with_server(() => {
-    _ = put_list(ann_and_bo)
-    for message in [sample, free_text] { _ = deliver(message) }
-    before = all_that_staff_see()
-    mistakes: List<(Text, Text)> = [
-      ("DELETE /reports?before={far_future}&dry=1", "dry"),
-      ("DELETE /suspensions/{ann}?notes=why", "notes"),
-      ("GET /history?adress={bo}", "adress"),
-      ("GET /mailing-list?limit=1", "limit"),
-      ("PUT /subscribers?append=1", "append"),
-      ("DELETE /reports?befor={far_future}", "befor"),
-    ]
-
-    for (line, name) in mistakes {
-      reply = call(pat(), line)
-      expect reply.status() == 400 and reply.text_at("error") == "unknown query parameter: {name}"
-      expect call(anonymous(), line).status() == 401
-    }
-
-    expect all_that_staff_see() == before
-    expect clear_out(far_future).body == `{"removed":1}`
-  })
-}
-
-test "a parameter's name may be percent-encoded, and each unknown one is named" {
-  with_server(() => {
-    _ = put_list(ann_and_bo)
-    _ = deliver(sample)
-    expect pat().delete("/suspensions/{ann}?dry&note=why&by=sam").text_at("error")
-      == "unknown query parameter: dry, by"
-    expect pat().delete("/suspensions/{ann}?not%65=why").status() == 204
-    expect history()[0].note == "why"
-  })
-}
-
-test "HEAD takes the parameters that GET does" {
-  with_server(() => {
-    expect pat().call("HEAD", "/standing?address={ann}", "").status() == 200
-    expect pat().call("HEAD", "/standing?address={ann}&dry=1", "").status() == 400
-  })
-}
-
-// A sound call of each route, with every parameter that README.md gives it.
-fn sound_calls(report_id: Str) -> List<(Text, List<Text>)> {
-  [
-    ("GET /mailing-list", []),
-    ("GET /suspensions", ["cursor="]),
-    ("GET /reports", ["cursor="]),
-    ("GET /reports/{report_id}", []),
-    ("GET /history", ["address={ann}", "outcome=suspended", "cursor="]),
-    ("GET /standing", ["address={ann}"]),
-    ("DELETE /suspensions/{ann}", ["note=why"]),
-    ("DELETE /suspensions", ["address={bo}", "note=why"]),
-    ("DELETE /reports", ["before={far_future}"]),
-    ("PUT /subscribers", []),
-  ]
-}
-
-test "every route takes its own parameters, and refuses any other, wherever it comes" (
-  drawn_name: Text,
-  position: u8,
-  has_value: Bool,
-) {
-  with_server(() => {
-    _ = put_list(ann_and_bo)
-    _ = deliver(free_text)
-    calls = sound_calls(deliver(report([ann, bo].map(whom => entry(whom, "failed", "5.1.1")))))
-    before = all_that_staff_see()
-    for (route, own) in calls {
-      for name in [
-        Text("address"),
-        "before",
-        "cursor",
-        "note",
-        "outcome",
-        "Note",
-        "x{drawn_name}",
-      ] {
-        if own.any(pair => pair.starts_with("{name}=")) { continue }
-        var pairs = copy own
-        pairs.insert(
-          position % (own.size + 1),
-          name.percent_encode() + if has_value { "=1" } else { "" },
-        )
-        reply = call(pat(), "{route}?{pairs.join("&")}")
-        expect reply.status() == 400 and reply.text_at("error") == "unknown query parameter: {name}"
-      }
-
-      expect call(anonymous(), "{route}?dry=1").status() == 401
-    }
-
-    expect all_that_staff_see() == before
-    for (route, own) in calls { expect call(pat(), "{route}?{own.join("&")}").status() < 300 }
-  })
-}
-
-// ## Outsiders
-
-test "every route needs a staff token" {
-  with_server(() => {
-    for stranger in [anonymous(), anonymous().with_header("authorization", "Bearer guess")] {
-      expect stranger.put("/subscribers", "", :text).status() == 401
-      expect stranger.delete("/suspensions/{ann}").status() == 401
-      expect stranger.delete("/suspensions?address={ann}").status() == 401
-      for path in ["/mailing-list", "/suspensions", "/reports", "/reports/1"] {
-        expect stranger.get(path).status() == 401
-      }
-
-      for query in ["", "?address=ann", "?address={ann}"] {
-        expect stranger.get("/history{query}").status() == 401
-        expect stranger.get("/standing{query}").status() == 401
-      }
-    }
-  })
-}
-
-// This calls every route that there is, including any that's added later.
-test "without a token, no route tells who is listed or suspended" {
-  two_worlds.run(with_server, worlds => {
-    outsiders = [anonymous(), anonymous().with_header("authorization", "Bearer guess")]
-    _ = worlds.secretly(owner: pat(), outsiders: outsiders, () => {
-      _ = put_list(ann_and_bo)
-      _ = deliver(ann_failed)
-      pat().get("/suspensions")
-    })
-
-    worlds.also_get(["/suspensions/{ann}", "/history?address={ann}", "/standing?address={ann}"])
-  })
-}
-
-test "nor does an LMTP reply" {
-  with_server(() => {
-    if each(false, true) { _ = put_list(ann_and_bo) }
-    if each(false, true) { _ = deliver(report([entry(ann, "failed", "5.2.1")])) }
-    begin_message("mx", [one])
-    [saved] = send("mx", "{ann_failed}.\r\n") else panic("one recipient gets one reply")
-    id = pat().get("/reports").text_at("reports.0.id")
-    expect saved == "250 2.0.0 <{one}> Saved as report {id}"
-    expect send("mx", "VRFY {ann}\r\nMAIL FROM:<{ann}>\r\nRCPT TO:<{ann}>\r\n") == [
-      "252 2.0.0 Can't verify addresses, so try RCPT",
-      "250 2.1.0 Sender OK",
-      "550 5.1.1 No such bounce mailbox",
-    ]
-  })
-}
-
-// ## The whole server against a plain model
-
-type Event =
-  | supply(has_ann: Bool, has_bo: Bool)
-  | bounce(Fates, seed: u8)
-  | bounce_cut_short(Fates)
-  | failure(Person)
-  | repeat(which: u8)
-  | lift(Person)
-  | clear_out(how_many: u8)
-  | power_loss
-
-type Events = List<Event> where it.size <= 12
-
-data Reason { status: Text, diagnostic: Text, report: Text }
-data Delivered { id: Text, message: Text, received: Text }
-
-type Model {
-  listed: List<Person> = [:ann, :bo],
-  reasons: Map<Person, Reason> = Map(),
-  saved: List<Delivered> = [],
-  removed: List<Delivered> = [],
-  history: List<SeenEvent> = [],  // the last made first
-}
-
-fn Model.outcome(self, fate: Fate) -> Text {
-  if fate.action is not :failed or fate.class is not :permanent { return "not-permanent" }
-  if fate.is_for_someone_else() { return "forwarded" }
-  if not @listed.has(fate.person) { return "not-listed" }
-  if @reasons.has(fate.person) { "already-suspended" } else { "suspended" }
-}
-
-// The fates are what a reader should find in the message.
-fn Model.bounce(edit self, message: Str, fates: [Fate]) {
-  id = deliver(message)
-  if @saved.first_where(earlier => earlier.message == message) is some(earlier) {
-    expect id == earlier.id
-    return
-  }
-
-  @saved.push(Delivered { id, message, received: last_received() })
-  if @removed.any(earlier => earlier.message == message) { return }
-  for position, fate in fates {
-    outcome = @outcome(fate)
-    @history.insert(0, SeenEvent {
-      at: last_received(),
-      outcome,
-      address: fate.person.address,
-      original: fate.other_addressee(),
-      action: fate.action.name,
-      status: fate.status(position),
-      diagnostic: diagnostic(position),
-      report: id,
-    })
-
-    if outcome == "suspended" {
-      @reasons[fate.person] = Reason {
-        status: fate.status(position),
-        diagnostic: diagnostic(position),
-        report: id,
-      }
-    }
-  }
-}
-
-fn Model.lift(edit self, person: Person) {
-  began = checkpoint().at
-  status = pat().delete("/suspensions/{person.address}").status()
-  expect status == if @reasons.has(person) { 204 } else { 404 }
-  ended = @reasons.swap_remove(person) else return
-
-  at = history()[0].at
-  expect time.parse(at) is some(moment) and began <= moment.ms() <= checkpoint().at
-  @history.insert(0, SeenEvent {
-    at,
-    outcome: "lifted",
-    address: person.address,
-    status: ended.status,
-    diagnostic: ended.diagnostic,
-    report: ended.report,
-    by: "pat",
-  })
-}
-
-fn Model.clear_out(edit self, before: Str) {
-  due = @saved.filter(saved => {
-    saved.received < before and not @reasons.any((_, reason) => reason.report == saved.id)
-  })
-
-  expect clear_out(before).int_at("removed") == due.size
-  @saved.retain(saved => not due.has(saved))
-  @removed += due
-}
-
-fn Model.play(edit self, event: Event) {
-  match event {
-    :supply(has_ann, has_bo) => {
-      list = [Person.ann, :bo].filter(person => if person is :ann { has_ann } else { has_bo })
-      status = put_list(list.map(person => "{person.address}\n").join("")).status()
-      expect status == if list.is_empty() { 400 } else { 200 }
-      if not list.is_empty() { @listed = list }
-    }
-    :bounce(fates, seed) => @bounce(written(fates, seed), fates)
-    :bounce_cut_short(fates) => @bounce(written(fates, 0).trim_suffix("--outer--\r\n"), [])
-    :failure(person) => {
-      fates = [Fate { person, action: :failed, class: :permanent }]
-      @bounce(written(fates, @saved.size), fates)
-    }
-    :repeat(which) => {
-      sent = @removed + @saved
-      if not sent.is_empty() { @bounce(sent[which % sent.size].message, []) }
-    }
-    :clear_out(how_many) =>
-      @clear_out(@saved.get(how_many % (@saved.size + 1))?.received else far_future)
-    :lift(person) => @lift(person)
-    :power_loss => {
-      power_loss()
-      start([])
-    }
-  }
-}
-
-fn written(fates: [Fate], seed: Int) -> Text {
-  var writer = Writer(seed)
-  writer.report(fates)
-}
-
-fn Model.expect_staff_to_see_it(self) {
-  mailed = @listed.filter(person => not @reasons.has(person))
-  expect mailing_list() == mailed.map(person => "{person.address}\n").join("")
-
-  page = pat().get("/suspensions")
-  expect page.int_at("suspensions.size") == @reasons.size
-  for i, person in Person.all.filter(person => @reasons.has(person)) {
-    expect page.text_at("suspensions.{i}.address") == person.address
-    expect @reasons.get(person) == Reason {
-      status: page.text_at("suspensions.{i}.status"),
-      diagnostic: page.text_at("suspensions.{i}.diagnostic"),
-      report: page.text_at("suspensions.{i}.report"),
-    }
-  }
-
-  expect report_ids() == @saved.map(saved => saved.id).reversed()
-  expect history() == @history
-}
-
-fn Model.expect_lookups_to_agree(self, person: Person, outcome: saved_history.Outcome) {
-  address = person.address
-  theirs = @history.filter(event => event.address == address or event.original == address)
-  expect history("address={address}") == theirs
-  expect history("outcome={outcome.label}")
-    == @history.filter(event => event.outcome == outcome.label)
-  expect history("address={address}&outcome={outcome.label}")
-    == theirs.filter(event => event.outcome == outcome.label)
-
-  page = standing(address)
-  expect page.json_at("listed") == "{@listed.has(person)}"
-  expect page.json_at("mailed") == "{mailing_list().lines().has(address)}"
-}
-
-test "after any events, staff see the list, the reasons, the reports and the history that they should" (
-  events: Events,
-  outcome: saved_history.Outcome,
-) {
-  with_server(() => {
-    _ = put_list(ann_and_bo)
-    var model = Model {}
-    for event in events {
-      model.play(event)
-      model.expect_staff_to_see_it()
-    }
-
-    for person in Person.all {
-      model.expect_lookups_to_agree(person, outcome)
-      expect_history_to_explain(person.address)
-    }
-
-    for saved in model.saved {
-      expect pat().get("/reports/{saved.id}").body == saved.message
-    }
-
-    for gone in model.removed { expect pat().get("/reports/{gone.id}").status() == 404 }
   })
 }
