@@ -1,3 +1,5 @@
+import ./samples { original_recipient }
+
 const opening = "Reporting-MTA: dns; mx.example\r\n\r\n"
 const ann = "Final-Recipient: rfc822; ann@example.com\r\n"
 const bo = "Final-Recipient: rfc822; bo@example.com\r\n"
@@ -53,7 +55,7 @@ test "a recipient that isn't one Internet address is nobody" {
 }
 
 test "an original recipient is kept even if the final one isn't an address" {
-  fields = "Original-Recipient: rfc822; ann@example.com\r\nFinal-Recipient: x400; /G=Ann/\r\n"
+  fields = original_recipient("rfc822; ann@example.com") + "Final-Recipient: x400; /G=Ann/\r\n"
   [entry] = parse("{opening}{fields}{failed}") else panic("there's one entry")
   expect entry.recipient is none and entry.owner() is none
   expect entry.original == Address("ann@example.com")
@@ -78,7 +80,7 @@ test "whatever surrounds an @ in an original recipient, the entry isn't Ann's un
 test "an original recipient with no type may have a semicolon in its quotes" {
   address = `"a;b"@example.com`
   fields =
-    "Original-Recipient: {each("", "utf-8;")}{address}\r\nFinal-Recipient: rfc822; {address}\r\n"
+    original_recipient(each("", "utf-8;") + address) + "Final-Recipient: rfc822; {address}\r\n"
   expect summary("{opening}{fields}{failed}") == ["{address} failed 5.1.1"]
 }
 
@@ -89,8 +91,10 @@ test "a missing or misplaced blank line makes the report unreadable" {
 }
 
 test "so do two entries that are joined, with each one's Original-Recipient" {
-  joined = "{ann}Original-Recipient: rfc822; ann@example.com\r\n"
-    + "Original-Recipient: rfc822; bo@example.com\r\n{failed}"
+  joined = ann
+    + original_recipient("rfc822; ann@example.com")
+    + original_recipient("rfc822; bo@example.com")
+    + failed
   expect parse("{opening}{joined}") fails :repeated_field
 }
 

@@ -13,10 +13,6 @@ const sample_file: Str = embed "../sample.eml"
 // README.md's example, in which Ann failed with 5.1.1 and Bo is delayed.
 pub const sample = sample_file.replace("\n", "\r\n")
 
-pub fn sample_with_original(original: Str) -> Text {
-  sample.replace("Action: failed", "Original-Recipient: {original}\r\nAction: failed")
-}
-
 pub fn sample_with_text(text: Str) -> Text {
   sample.replace("Your reminder didn't reach everyone.", text)
 }
@@ -30,6 +26,9 @@ pub fn cut_short_after(enclosed: Str) -> Text {
 pub fn entry(recipient: Str, action: Str, status: Str) -> Text {
   "Final-Recipient: rfc822; {recipient}\r\nAction: {action}\r\nStatus: {status}\r\n"
 }
+
+// The field that says whom the mail was first addressed to, which may go anywhere in an entry.
+pub fn original_recipient(value: Str) -> Text { "Original-Recipient: {value}\r\n" }
 
 pub fn status_part(entries: [Text]) -> Text {
   "Content-Type: message/delivery-status\r\n\r\nReporting-MTA: dns; mx.example\r\n\r\n"

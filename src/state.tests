@@ -39,7 +39,7 @@ test "a subscriber's reason is the first failure of mail that wasn't meant for s
 ) {
   var entries = List<Text>()
   for i, (addressee, reached) in failures {
-    original = addressee.map(person => "Original-Recipient: rfc822; {person.address}\r\n")
+    original = addressee.map(person => samples.original_recipient("rfc822; {person.address}"))
     fields = samples.entry(reached.address, "failed", "5.1.1")
     entries.push("{original else ""}{fields}Diagnostic-Code: {i}\r\n")
   }
@@ -95,7 +95,7 @@ test "a report that was saved as unreadable suspends nobody when it's sent again
 }
 
 test "a suspension that a forwarded entry once caused stays when its report is sent again" {
-  message = ann_failed.replace("Action:", "Original-Recipient: rfc822; bo@example.com\r\nAction:")
+  message = ann_failed.replace("Action:", samples.original_recipient("rfc822; {bo}") + "Action:")
   entry = SavedEntry { recipient: ann, action: :failed, status: "5.1.1", diagnostic: none }
   suspension = Suspension { since: Moment.epoch(), report_id: "r1", entry }
   var state = state_with_old_report(message, none, suspended: 1)

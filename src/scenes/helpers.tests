@@ -99,6 +99,12 @@ pub fn newest_message() -> Text {
 
 pub fn last_received() -> Text { pat().get("/reports").text_at("reports.0.received") }
 
+pub fn expect_newest_report(is_readable: Bool, suspended: Int) {
+  page = pat().get("/reports")
+  expect page.json_at("reports.0").contains(`"unreadable"`) != is_readable
+  expect page.int_at("reports.0.suspended") == suspended
+}
+
 pub const far_future = "2100-01-01T00:00:00Z"
 
 pub fn clear_out(before: Str) -> Reply { pat().delete("/reports?before={before.percent_encode()}") }

@@ -1,6 +1,6 @@
 // The events that reports and lifts make, and how staff search them.
 import server/scenarios { kill, move_clock, power_loss, start, wait }
-import ../samples { all_three, alumnus, ann, ann_failed, cy, entry, report }
+import ../samples { all_three, alumnus, ann, ann_failed, cy, entry, original_recipient, report }
 import ./helpers {
   deliver, events_in, history, last_received, one, outcomes, pat, put_list, sam, two, with_server,
   SeenEvent,
@@ -12,7 +12,7 @@ const seven_entries = report([
   entry(ann, "Delayed", "4.4.1"),
   entry(ann, "failed", "5.1.1"),
   entry(ann, "failed", "5.2.1"),
-  "Original-Recipient: rfc822; {alumnus}\r\n" + entry(cy, "failed", "5.7.1"),
+  original_recipient("rfc822; {alumnus}") + entry(cy, "failed", "5.7.1"),
   entry("CY@Example.COM", "failed", "5.1.1"),
   entry("/G=Di/", "failed", "5.1.1").replace("rfc822", "x400"),
   entry(cy, "failed", "4.4.7"),
@@ -54,7 +54,7 @@ test "an event's addresses are written as staff get them, and its diagnostic is 
   with_server(() => {
     _ = deliver(report([
       entry("a..b@EXAMPLE.com", "failed", "5.1.1")
-        + "Original-Recipient: rfc822; <.c@example.com>\r\n"
+        + original_recipient("rfc822; <.c@example.com>")
         + "Diagnostic-Code: {"x".repeat(1_001)}\r\n",
     ]))
     [event] = history() else panic("one entry makes one event")
@@ -141,7 +141,7 @@ test "staff can filter the history by either of an event's addresses, by outcome
 
 test "an entry with no address is found by its original recipient" {
   with_server(() => {
-    _ = deliver(report(["Original-Recipient: rfc822; {ann}\r\n" + entry("di", "failed", "5.1.1")]))
+    _ = deliver(report([original_recipient("rfc822; {ann}") + entry("di", "failed", "5.1.1")]))
     [event] = history("address={ann}") else panic("one entry makes one event")
     expect event.outcome == "no-address" and event.address is none and event.original == ann
   })

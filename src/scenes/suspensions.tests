@@ -1,7 +1,9 @@
 // Who is suspended, what staff see of that, and how they lift it.
 import tasks
 import server/scenarios { power_loss, start }
-import ../samples { all_three, alumnus, ann, ann_and_bo, ann_failed, bo, cy, entry, report }
+import ../samples {
+  all_three, alumnus, ann, ann_and_bo, ann_failed, bo, cy, entry, original_recipient, report,
+}
 import ./helpers {
   begin_message, deliver, end_message, expect_history_to_explain, history, lift, mailing_list, one,
   outcomes, pat, put_list, sam, standing, with_server,
@@ -38,7 +40,7 @@ test "nothing else cuts off a subscriber's mail" {
       report([entry(ann, "failed", "4.4.7")]),
       report([entry(ann, "delayed", "5.1.1")]),
       report([entry("Ann@example.com", "failed", "5.1.1"), entry("jo{ann}", "failed", "5.1.1")]),
-      report(["Original-Recipient: rfc822; {ann}\r\n" + entry(bo, "failed", "5.1.1")]),
+      report([original_recipient("rfc822; {ann}") + entry(bo, "failed", "5.1.1")]),
       report([entry(ann, "delayed", "4.4.1") + entry(bo, "failed", "5.1.1")]),
       ann_failed.replace("--outer--", ""),
       "Subject: a question\r\n\r\n{ann_failed}",
