@@ -3,14 +3,37 @@ import random
 import tasks
 import ./drawn_reports { decoy_report, diagnostic, Fate, Fates, Writer }
 import ./samples {
-  cut_short_after, entry, report, report_of_parts, sample, sample_with_text, status_part,
-  without_report_type,
+  attached, cut_short_after, entry, report, report_of_parts, sample, sample_with_preamble,
+  sample_with_text, status_part, without_report_type,
 }
 
 const ann_delayed = entry("ann@example.com", "delayed", "4.4.1")
 const bo_failed = entry("bo@example.com", "failed", "5.1.1")
 
 fn statuses(message: Str) -> List<Text> { read_entries(message).map(found => found.status) }
+
+fn lines_of(message: Str) -> List<Text> { message.lines().map(line => Text(line)) }
+
+type Damage = lost | moved | copied
+
+fn damaged(take lines: List<Text>, damage: Damage, from: Int, to: Int) -> List<Text> {
+  line = if damage is :copied { copy lines[from] } else { lines.remove(from) }
+  if damage is not :lost { lines.insert(to, line) }
+  lines
+}
+
+const own_part = status_part([
+  entry("ann@example.com", "delayed", "4.1.0"),
+  entry("bo@example.com", "failed", "5.1.1"),
+])
+
+fn encoded_report(encoding: Str, body: Str) -> Text {
+  report_of_parts([
+    "Content-Type: message/delivery-status\r\nContent-Transfer-Encoding: {encoding}\r\n\r\n{body}",
+  ])
+}
+
+// ## Sound reports
 
 test "a bounce as Postfix writes it is read" {
   message = """
@@ -59,12 +82,53 @@ test "a bounce as Postfix writes it is read" {
   expect found.diagnostic == "smtp; 550 5.1.1 User unknown"
 }
 
-test "a report that's enclosed, nested or quoted isn't read" {
-  inner = report_of_parts([status_part([bo_failed])], "inner")
-  other = each("Content-Type: message/rfc822\r\n\r\n{inner}", inner, "\r\n{inner}")
-  expect statuses(report_of_parts([other, status_part([ann_delayed]), other])) == ["4.4.1"]
-  expect statuses(report_of_parts([other])) fails :no_status_part
+test "whatever the layout, each entry is read as it was written" (fates: Fates, seed: Int) {
+  var writer = Writer(seed)
+  for line_ending in ["\r\n", "\n"] {
+    entries = read_entries(writer.report(fates).replace("\r\n", line_ending))
+    expect entries.size == fates.size
+    for position, fate in fates {
+      found = entries[position]
+      if fate.is_for_someone_else() {
+        expect found.owner() is none
+        expect found.action == fate.action and found.status == fate.status(position)
+      } else {
+        expect fate.matches(position, found)
+      }
+
+      expect found.recipient is some(address) and Text(address) == fate.person.address
+      expect found.original.map(original => Text(original)) == fate.other_addressee()
+      expect found.diagnostic == diagnostic(position)
+    }
+  }
 }
+
+test "other text after the closing boundary doesn't matter" {
+  expect statuses(report([bo_failed]) + "-- \r\nScanned at --outer\r\n") == ["5.1.1"]
+}
+
+// ## Encodings
+
+test "an encoded status is decoded" {
+  body = codec.base64("Reporting-MTA: dns; mx.example\r\n\r\n{bo_failed}")
+  expect statuses(encoded_report("base64", body)) == ["5.1.1"]
+  printable = "Reporting-MTA: dns; mx.example\r\n\r\n{bo_failed.replace("5.1.1", "=35.1=\r\n.1")}"
+  expect statuses(encoded_report("quoted-printable", printable)) == ["5.1.1"]
+  expect statuses(encoded_report("rot13", body)) fails :bad_encoding
+}
+
+test "an encoded status that stops partway through an address is unreadable" {
+  cut = "Reporting-MTA: dns; mx.example\r\n\r\nAction: failed\r\nStatus: 5.1.1\r\n"
+    + "Final-Recipient: rfc822; ann@example.co"
+  message = each(
+    encoded_report("base64", "{codec.base64(cut)}\r\n"),
+    encoded_report("quoted-printable", "{cut}="),
+    encoded_report("quoted-printable", "{cut}=\r\n"),
+  )
+  expect statuses(message) fails :bad_encoding
+}
+
+// ## Messages that aren't whole reports
 
 test "a message that isn't a delivery report is unreadable" {
   whole = report([bo_failed])
@@ -93,87 +157,6 @@ test "a report with a wrong boundary, or two statuses, is unreadable" {
   ])) fails :several_status_parts
 }
 
-test "a report is unreadable if an enclosed one's parts could pass for its own" {
-  own = status_part([ann_delayed])
-  same = "Content-Type: message/rfc822\r\n\r\n{decoy_report("outer")}"
-  expect statuses(report_of_parts([own, same])) fails :several_status_parts
-  expect statuses(report_of_parts([same, own])) fails :damaged_mime
-  expect statuses(report_of_parts([same])) fails :damaged_mime
-
-  inner = decoy_report("inner")
-  inner_type = inner.lines()[0]
-  expect statuses("{inner_type}\r\n{report_of_parts([own, inner])}") fails :damaged_mime
-}
-
-test "so is one that shares its boundary with an enclosed one, and has one closing between them" {
-  same = "Content-Type: message/rfc822\r\n\r\n{decoy_report("outer")}"
-  cut_short =
-    "{report_of_parts([same, status_part([ann_delayed])]).cut_text("--outer--").0}--outer--"
-  returned_in_part = report_of_parts([same.trim_suffix("--outer--\r\n")])
-  expect statuses(each(cut_short, returned_in_part)) fails :damaged_mime
-}
-
-test "so is one whose header also names an enclosed one's boundary" {
-  message = report_of_parts([status_part([ann_delayed]), decoy_report("inner")])
-  expect statuses(
-    message.replace(" boundary=outer", "\r\n boundary=inner;\r\n boundary=outer")
-  ) fails :damaged_mime
-}
-
-test "a report may mention its own type, and may enclose one that's cut short after its status" {
-  enclosed = "Content-Type: message/rfc822\r\n\r\n{decoy_report("inner").lines()[0]}"
-  parts = [Text("\r\nThis is a multipart/report message."), status_part([bo_failed]), enclosed]
-  expect statuses(report_of_parts(parts)) == ["5.1.1"]
-}
-
-test "other text after the closing boundary doesn't matter" {
-  expect statuses(report([bo_failed]) + "-- \r\nScanned at --outer\r\n") == ["5.1.1"]
-}
-
-test "an encoded status is decoded" {
-  header = "Content-Type: message/delivery-status\r\nContent-Transfer-Encoding:"
-  body = codec.base64("Reporting-MTA: dns; mx.example\r\n\r\n{bo_failed}")
-  expect statuses(report_of_parts(["{header} base64\r\n\r\n{body}"])) == ["5.1.1"]
-  printable = "Reporting-MTA: dns; mx.example\r\n\r\n{bo_failed.replace("5.1.1", "=35.1=\r\n.1")}"
-  expect statuses(report_of_parts(["{header} quoted-printable\r\n\r\n{printable}"])) == ["5.1.1"]
-  expect statuses(report_of_parts(["{header} rot13\r\n\r\n{body}"])) fails :bad_encoding
-}
-
-test "an encoded status that stops partway through an address is unreadable" {
-  header = "Content-Type: message/delivery-status\r\nContent-Transfer-Encoding:"
-  cut = "Reporting-MTA: dns; mx.example\r\n\r\nAction: failed\r\nStatus: 5.1.1\r\n"
-    + "Final-Recipient: rfc822; ann@example.co"
-  part = each(
-    "{header} base64\r\n\r\n{codec.base64(cut)}\r\n",
-    "{header} quoted-printable\r\n\r\n{cut}=",
-    "{header} quoted-printable\r\n\r\n{cut}=\r\n",
-  )
-  expect statuses(report_of_parts([part])) fails :bad_encoding
-}
-
-// ## Drawn reports
-
-test "whatever the layout, each entry is read as it was written" (fates: Fates, seed: Int) {
-  var writer = Writer(seed)
-  for line_ending in ["\r\n", "\n"] {
-    entries = read_entries(writer.report(fates).replace("\r\n", line_ending))
-    expect entries.size == fates.size
-    for position, fate in fates {
-      found = entries[position]
-      if fate.is_for_someone_else() {
-        expect found.owner() is none
-        expect found.action == fate.action and found.status == fate.status(position)
-      } else {
-        expect fate.matches(position, found)
-      }
-
-      expect found.recipient is some(address) and Text(address) == fate.person.address
-      expect found.original.map(original => Text(original)) == fate.other_addressee()
-      expect found.diagnostic == diagnostic(position)
-    }
-  }
-}
-
 // ## Damaged reports
 // Damage may make a report unreadable or lose an entry, but mustn't change anyone's fate.
 
@@ -182,16 +165,6 @@ fn expect_no_false_entry(lines: [Text], fates: [Fate]) {
   for found in entries.filter(found => found.owner() is not none) {
     expect any position in 0..fates.size { fates[position].matches(position, found) }
   }
-}
-
-fn lines_of(message: Str) -> List<Text> { message.lines().map(line => Text(line)) }
-
-type Damage = lost | moved | copied
-
-fn damaged(take lines: List<Text>, damage: Damage, from: Int, to: Int) -> List<Text> {
-  line = if damage is :copied { copy lines[from] } else { lines.remove(from) }
-  if damage is not :lost { lines.insert(to, line) }
-  lines
 }
 
 // Base64 is left out. Its lines break inside words, so moving one can make a well-formed report
@@ -215,13 +188,8 @@ const delayed_and_failed = [
   Fate { person: :bo, action: :failed, class: :permanent },
 ]
 
-const own_part = status_part([
-  entry("ann@example.com", "delayed", "4.1.0"),
-  entry("bo@example.com", "failed", "5.1.1"),
-])
-
 test "nor does any line, wherever it lands, in a report that encloses another" {
-  enclosed = "Content-Type: message/rfc822\r\n\r\n{decoy_report("inner")}"
+  enclosed = attached(decoy_report("inner"))
   lines = lines_of(
     report_of_parts(if each(true, false) { [own_part, enclosed] } else { [enclosed, own_part] })
   )
@@ -340,6 +308,46 @@ test "one that's wrong, empty or damaged isn't taken to be absent" {
 // ## Enclosed reports
 // Whatever else is made of a message, the entries of a report inside it are never its own.
 
+test "a report that's enclosed, nested or quoted isn't read" {
+  inner = report_of_parts([status_part([bo_failed])], "inner")
+  other = each(attached(inner), inner, "\r\n{inner}")
+  expect statuses(report_of_parts([other, status_part([ann_delayed]), other])) == ["4.4.1"]
+  expect statuses(report_of_parts([other])) fails :no_status_part
+}
+
+test "a report is unreadable if an enclosed one's parts could pass for its own" {
+  own = status_part([ann_delayed])
+  same = attached(decoy_report("outer"))
+  expect statuses(report_of_parts([own, same])) fails :several_status_parts
+  expect statuses(report_of_parts([same, own])) fails :damaged_mime
+  expect statuses(report_of_parts([same])) fails :damaged_mime
+
+  inner = decoy_report("inner")
+  inner_type = inner.lines()[0]
+  expect statuses("{inner_type}\r\n{report_of_parts([own, inner])}") fails :damaged_mime
+}
+
+test "so is one that shares its boundary with an enclosed one, and has one closing between them" {
+  same = attached(decoy_report("outer"))
+  cut_short =
+    "{report_of_parts([same, status_part([ann_delayed])]).cut_text("--outer--").0}--outer--"
+  returned_in_part = report_of_parts([same.trim_suffix("--outer--\r\n")])
+  expect statuses(each(cut_short, returned_in_part)) fails :damaged_mime
+}
+
+test "so is one whose header also names an enclosed one's boundary" {
+  message = report_of_parts([status_part([ann_delayed]), decoy_report("inner")])
+  expect statuses(
+    message.replace(" boundary=outer", "\r\n boundary=inner;\r\n boundary=outer")
+  ) fails :damaged_mime
+}
+
+test "a report may mention its own type, and may enclose one that's cut short after its status" {
+  enclosed = attached(decoy_report("inner").lines()[0])
+  parts = [Text("\r\nThis is a multipart/report message."), status_part([bo_failed]), enclosed]
+  expect statuses(report_of_parts(parts)) == ["5.1.1"]
+}
+
 fn expect_no_decoy(lines: [Text]) {
   :entries(entries) = read_report(lines.join("\r\n")) else return
   expect not entries.any(found => found.status == "5.9.9")
@@ -367,8 +375,8 @@ fn with_layout(message: Str, boundary: Str, layout: Layout) -> Text {
 // The other report may be attached, quoted or nested, and may use the same boundary.
 fn enclosing(boundary: Str, shares_boundary: Bool, layout: Layout) -> Text {
   inner = if shares_boundary { boundary } else { "inner" }
-  each("Content-Type: message/rfc822\r\n\r\n", "\r\nThey wrote\r\n", "")
-    + with_layout(decoy_report(inner), inner, layout)
+  decoy = with_layout(decoy_report(inner), inner, layout)
+  each(attached(decoy), "\r\nThey wrote\r\n{decoy}", decoy)
 }
 
 test "an enclosed report isn't read, wherever it or the message is cut short" {
@@ -425,10 +433,7 @@ test "no words for people change how a report is read, whether it's sound or enc
   lines: [(Indent, Words)],
 ) {
   text = lines.map(((indent, words)) => "{indent.text}{words.text}\r\n").join("")
-  for worded in [
-    sample_with_text(text),
-    sample.replace("boundary=b\r\n\r\n", "boundary=b\r\n\r\n{text}"),
-  ] {
+  for worded in [sample_with_text(text), sample_with_preamble(text)] {
     for line_ending in ["\r\n", "\n"] {
       message = worded.replace("\r\n", line_ending)
       expect read_entries(message) == read_entries(sample)
@@ -453,12 +458,6 @@ test "a Content-Type field counts even in the text, however it's indented or fol
 fn expect_cheap_refusal(message: [u8]) {
   limits = tasks.Limits { memory: 20 * message.size }
   expect tasks.isolated(limits: limits, () => read_report(message)) is :unreadable(_)
-}
-
-fn encoded_report(encoding: Str, body: Str) -> Text {
-  report_of_parts([
-    "Content-Type: message/delivery-status\r\nContent-Transfer-Encoding: {encoding}\r\n\r\n{body}",
-  ])
 }
 
 // In uuencode, a line that's only an underscore stands for 63 zeros.

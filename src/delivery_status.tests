@@ -54,6 +54,8 @@ test "a recipient that isn't one Internet address is nobody" {
   expect summary("{opening}Final-Recipient: {recipient}\r\n{failed}") == ["nobody failed 5.1.1"]
 }
 
+// ## Original recipients
+
 test "an original recipient is kept even if the final one isn't an address" {
   fields = original_recipient("rfc822; ann@example.com") + "Final-Recipient: x400; /G=Ann/\r\n"
   [entry] = parse("{opening}{fields}{failed}") else panic("there's one entry")
@@ -83,6 +85,8 @@ test "an original recipient with no type may have a semicolon in its quotes" {
     original_recipient(each("", "utf-8;") + address) + "Final-Recipient: rfc822; {address}\r\n"
   expect summary("{opening}{fields}{failed}") == ["{address} failed 5.1.1"]
 }
+
+// ## Unreadable statuses
 
 test "a missing or misplaced blank line makes the report unreadable" {
   expect parse("{opening}{ann}{delayed}{bo}{failed}") fails :repeated_field

@@ -102,7 +102,7 @@ pub fn Writer.report(edit self, fates: [Fate]) -> Text {
 fn Writer.other_part(edit self) -> Text {
   decoy = decoy_report(@one_of(["inner", "out", "outer2", "outer-inner"]))
   @one_of([
-    "Content-Type: message/rfc822\r\n\r\n{decoy}",
+    samples.attached(decoy),
     "Content-Type: text/rfc822-headers\r\n\r\nContent-Type: message/delivery-status\r\n",
     "Content-Type: text/plain\r\n\r\nThey wrote\r\n\r\n{decoy}",
     "\r\n{decoy}",

@@ -17,10 +17,18 @@ pub fn sample_with_text(text: Str) -> Text {
   sample.replace("Your reminder didn't reach everyone.", text)
 }
 
+// The preamble comes before the first boundary.
+pub fn sample_with_preamble(text: Str) -> Text {
+  sample.replace("boundary=b\r\n\r\n", "boundary=b\r\n\r\n{text}")
+}
+
+// A part that encloses this message.
+pub fn attached(message: Str) -> Text { "Content-Type: message/rfc822\r\n\r\n{message}" }
+
 // The start of a report whose first part encloses this message, and whose boundary is the sample's.
 pub fn cut_short_after(enclosed: Str) -> Text {
   "Content-Type: multipart/report; report-type=delivery-status; boundary=b\r\n\r\n"
-    + "--b\r\nContent-Type: message/rfc822\r\n\r\n{enclosed}"
+    + "--b\r\n{attached(enclosed)}"
 }
 
 pub fn entry(recipient: Str, action: Str, status: Str) -> Text {

@@ -2,8 +2,8 @@ import ./delivery_status { Action }
 import ./drawn_reports { Class, Person }
 import ./samples { ann_failed }
 
-const ann = Address(Person.ann.address)
-const bo = Address(Person.bo.address)
+const ann = Address(samples.ann)
+const bo = Address(samples.bo)
 const stranger = Address(Person.stranger.address)
 const envelope = Envelope { sender: "", recipients: ["one@mag.example"] }
 

@@ -6,7 +6,7 @@ import server/saved_state_disk
 import server/store
 import ../address { Address }
 import ../delivery_status { Action }
-import ../samples { entry, report }
+import ../samples { entry, original_recipient, report }
 import ../state { Message, Report, Subscriber }
 
 data Entry { recipient: Address?, action: Action, status: Text, diagnostic: Text? }
@@ -28,16 +28,16 @@ State is saved_state.Stored {
 
 const database = saved_state.Database<State>.new()
 
-const ann = Address("ann@example.com")
-const bo = Address("bo@alumni.example")
-const cy = Address("cy@example.com")
+const ann = Address(samples.ann)
+const bo = Address(samples.alumnus)
+const cy = Address(samples.cy)
 
 pub const report_id = "0664634a107f584c84c741672a1d16c6"
 
 // That version took no notice of this Original-Recipient.
 pub const message = report([
   entry(Text(cy), "failed", "5.1.1"),
-  "Original-Recipient: utf-8; {bo}\r\n" + entry(Text(ann), "failed", "5.1.1"),
+  original_recipient("utf-8; {bo}") + entry(Text(ann), "failed", "5.1.1"),
   entry(Text(bo), "failed", "4.4.7"),
 ])
 

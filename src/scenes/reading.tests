@@ -1,8 +1,8 @@
 // Which messages are read as reports. src/bounce.tests tries the reader by itself.
 import server/scenarios
 import ../samples {
-  all_three, alumnus, ann, ann_and_bo, ann_failed, cut_short_after, cy, entry, report_of_parts,
-  sample, sample_with_text, status_part, without_report_type,
+  all_three, alumnus, ann, ann_and_bo, ann_failed, attached, cut_short_after, cy, entry,
+  report_of_parts, sample, sample_with_preamble, sample_with_text, status_part, without_report_type,
 }
 import ./helpers {
   deliver, expect_newest_report, history, mailing_list, outcomes, pat, put_list, standing,
@@ -44,7 +44,7 @@ test "it's unreadable with a wrong or empty report-type, another type or no clos
 test "it's unreadable if its only status is in a report that it encloses" {
   with_server(() => {
     message = "Content-Type: multipart/report; boundary=b\r\n\r\n"
-      + "--b\r\nContent-Type: message/rfc822\r\n\r\n{ann_failed}\r\n--b--\r\n"
+      + "--b\r\n{attached(ann_failed)}\r\n--b--\r\n"
     _ = put_list(all_three)
     _ = deliver(message)
     expect_newest_report(is_readable: false, suspended: 0)
@@ -61,10 +61,7 @@ test "a sound report is read, though a line of its text begins with its type" {
       each(
         sample_with_text("This notice is in the\r\nmultipart/report format."),
         sample_with_text("This notice is in the\r\n  multipart/report format."),
-        sample.replace(
-          "boundary=b\r\n\r\n",
-          "boundary=b\r\n\r\nMultipart/report message follows.\r\n",
-        ),
+        sample_with_preamble("Multipart/report message follows.\r\n"),
       )
     )
     expect standing(ann).text_at("suspension.status") == "5.1.1"
