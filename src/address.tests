@@ -1,15 +1,15 @@
 fn spelling(text: Str) -> Text? { Address.parse(text).map(address => "{address}") }
 
-test "the domain ignores case, and the local part keeps it" {
+test "an address's domain ignores case, and its local part keeps it" {
   expect spelling("Ann.O'Hara+mag@Example.COM") == "Ann.O'Hara+mag@example.com"
 }
 
-test "quotes are kept only where they're needed" {
+test "an address keeps its quotes only where they're needed" {
   expect spelling(`"ann"@example.com`) == "ann@example.com"
   expect spelling(`"ann lee@home"@example.com`) == `"ann lee@home"@example.com`
 }
 
-test "anything but a single address is refused" {
+test "text that isn't a single address is refused as one" {
   text = each(
     "",
     "ann",

@@ -103,7 +103,7 @@ test "whatever the layout, each entry is read as it was written" (fates: Fates, 
   }
 }
 
-test "other text after the closing boundary doesn't matter" {
+test "a report is read though it has text after its closing boundary" {
   expect statuses(report([bo_failed]) + "-- \r\nScanned at --outer\r\n") == ["5.1.1"]
 }
 
@@ -188,7 +188,7 @@ const delayed_and_failed = [
   Fate { person: :bo, action: :failed, class: :permanent },
 ]
 
-test "nor does any line, wherever it lands, in a report that encloses another" {
+test "in a report that encloses another, no lost, moved or copied line gives anyone another's fate" {
   enclosed = attached(decoy_report("inner"))
   lines = lines_of(
     report_of_parts(if each(true, false) { [own_part, enclosed] } else { [enclosed, own_part] })
@@ -202,7 +202,7 @@ test "nor does any line, wherever it lands, in a report that encloses another" {
 }
 
 // Losing four lines can leave one well-formed entry that's half Ann's and half Bo's.
-test "nor do any three lost lines" {
+test "no three lost lines give anyone another's fate" {
   lines = lines_of(report_of_parts([own_part]))
   for a in 0..lines.size {
     for b in 0..a {
@@ -290,7 +290,7 @@ test "whatever its other parameters, a report is read if its report-type is righ
   expect statuses(report_with(parameter)) == ["5.1.1"]
 }
 
-test "one that's wrong, empty or damaged isn't taken to be absent" {
+test "a report-type that's wrong, empty or damaged isn't taken to be absent" {
   parameter = each(
     "; report-type=disposition-notification",
     "; (a comment) Report-Type = other",
@@ -327,7 +327,7 @@ test "a report is unreadable if an enclosed one's parts could pass for its own" 
   expect statuses("{inner_type}\r\n{report_of_parts([own, inner])}") fails :damaged_mime
 }
 
-test "so is one that shares its boundary with an enclosed one, and has one closing between them" {
+test "a report is unreadable if it shares its boundary and one closing with an enclosed one" {
   same = attached(decoy_report("outer"))
   cut_short =
     "{report_of_parts([same, status_part([ann_delayed])]).cut_text("--outer--").0}--outer--"
@@ -335,7 +335,7 @@ test "so is one that shares its boundary with an enclosed one, and has one closi
   expect statuses(each(cut_short, returned_in_part)) fails :damaged_mime
 }
 
-test "so is one whose header also names an enclosed one's boundary" {
+test "a report is unreadable if its header also names an enclosed one's boundary" {
   message = report_of_parts([status_part([ann_delayed]), decoy_report("inner")])
   expect statuses(
     message.replace(" boundary=outer", "\r\n boundary=inner;\r\n boundary=outer")
@@ -394,7 +394,7 @@ test "an enclosed report isn't read, wherever it or the message is cut short" {
   }
 }
 
-test "nor is it when any line is lost, or any of its lines strays into the top header" {
+test "an enclosed report isn't read when any line is lost, or strays into the top header" {
   boundary = each(boundaries)
   layout = each_layout()
   other = enclosing(boundary, each(false, true), layout)
@@ -474,7 +474,7 @@ const beginnings: List<Text> = [
   "Reporting-MTA: dns; mx.example\r\n\r\nFinal-Recipient: rfc822;",
 ]
 
-test "so does a status in any encoding, whatever byte fills it" {
+test "a status in any encoding takes little memory, whatever byte fills it" {
   set_time_limit(120s)
   whole = encoded_report(each(encodings), "{each(beginnings)}FILLER\r\n")
   has_short_lines = each(false, true)

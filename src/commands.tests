@@ -67,7 +67,7 @@ test "a command with the wrong arguments is refused" {
   expect parse(line) fails :bad_arguments
 }
 
-test "anything else is refused" {
+test "a line that isn't an LMTP command is refused" {
   expect parse(each("HELO mx.example", "EHLO mx.example")) fails :not_smtp
   expect parse(each("", "BDAT 5 LAST", " NOOP")) fails :unknown_command
   expect parse(each("NOOP \nQUIT", "MAIL FROM:<é@example.com>")) fails :bad_character

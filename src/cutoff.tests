@@ -1,6 +1,6 @@
 const new_year = Moment.from_seconds(1_483_228_800)  // 2017-01-01T00:00:00Z
 
-test "a time may be in any form that RFC 3339 has" {
+test "a cutoff may be in any form that RFC 3339 has" {
   expect parse(
     each(
       "2017-01-01T00:00:00Z",
@@ -13,7 +13,7 @@ test "a time may be in any form that RFC 3339 has" {
   ) == new_year
 }
 
-test "anything else is refused" {
+test "a cutoff that isn't an RFC 3339 time is refused" {
   expect parse(
     each(
       "",
@@ -42,7 +42,7 @@ test "anything else is refused" {
   ) is none
 }
 
-test "every digit of a fraction counts" {
+test "every digit of a cutoff's fraction counts" {
   expect parse("2017-01-01T00:00:00.001Z") == new_year + 1ms
   expect parse("2017-01-01T00:00:00.000001Z") == new_year + 1us
   expect parse("2017-01-01T00:00:00.0000001Z") == new_year + 1us
@@ -64,7 +64,9 @@ test "a time that the server wrote is read exactly" (seconds: u32, ms: u16) {
   expect parse("{moment}") == moment
 }
 
-test "whatever follows the seconds, it's read as the library reads it, or refused" (rest: Text) {
+test "whatever follows a cutoff's seconds, it's read as the library reads it, or refused" (
+  rest: Text,
+) {
   text = "2017-01-01T00:00:00{rest}"
   if parse(text) is some(moment) {
     expect time.parse(text) is some(floor) and floor <= moment <= floor + 1us

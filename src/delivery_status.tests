@@ -19,7 +19,7 @@ test "each entry has its own recipient, action and status" {
     == ["ann@example.com delayed 4.4.1", "bo@example.com failed 5.1.1"]
 }
 
-test "case, folding, comments, brackets and other fields don't matter" {
+test "case, folding, comments, brackets and other fields don't change how an entry is read" {
   body = """
 
     reporting-mta: dns; mx.example
@@ -94,7 +94,7 @@ test "a missing or misplaced blank line makes the report unreadable" {
   expect parse("{opening.trim()}\r\n{ann}{failed}\r\n{bo}{failed}") fails :bad_opening_fields
 }
 
-test "so do two entries that are joined, with each one's Original-Recipient" {
+test "two entries that are joined, with each one's Original-Recipient, make the report unreadable" {
   joined = ann
     + original_recipient("rfc822; ann@example.com")
     + original_recipient("rfc822; bo@example.com")
@@ -102,7 +102,7 @@ test "so do two entries that are joined, with each one's Original-Recipient" {
   expect parse("{opening}{joined}") fails :repeated_field
 }
 
-test "so does anything else that's missing or malformed" {
+test "a missing or malformed field makes the report unreadable" {
   expect parse(each("", opening)) fails :no_entries
   expect parse("{ann}{failed}") fails :bad_opening_fields
   expect parse(

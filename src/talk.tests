@@ -70,7 +70,7 @@ table Piece | text: Str {
 
 type Pieces = List<Piece> where it.size <= 24
 
-test "longer ones are too, in reads of any size" (pieces: Pieces, read_size: u8) {
+test "a longer message is read the same way in reads of any size" (pieces: Pieces, read_size: u8) {
   input = pieces.map(piece => piece.text).join("") + "\r\n.\r\nok\r\n.\r\n"
   scenarios.run(echo_server, () => {
     expect answers_to(input.bytes.chunks(read_size % 16 + 1).list()) == expected_answers(input)

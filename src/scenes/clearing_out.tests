@@ -49,7 +49,7 @@ test "staff can remove the reports from before a time, and a crash doesn't bring
   })
 }
 
-test "a report that was received at exactly that time stays" {
+test "a removal keeps a report that was received at exactly its time" {
   with_server(() => {
     (a, b, c) = deliver_three()
     for before in [a.received, "2001-01-01T00:00:00Z"] {
@@ -106,7 +106,7 @@ test "one call removes more reports than fit on a page, or in a batch" {
   })
 }
 
-test "an old report is found behind newer ones, and before them if the clock went back" {
+test "a removal finds an old report behind newer ones, and before them if the clock went back" {
   with_server(() => {
     (a, b, _) = deliver_three()
     deliver_many(250)
@@ -118,7 +118,7 @@ test "an old report is found behind newer ones, and before them if the clock wen
   })
 }
 
-test "staff can still see why someone is suspended, and a removed report can't undo their lift" {
+test "a removal keeps a suspension's report until it's lifted, and a repeat can't then undo the lift" {
   with_server(() => {
     _ = deliver_three()
     id = deliver(ann_failed)

@@ -139,7 +139,7 @@ test "staff can filter the history by either of an event's addresses, by outcome
   })
 }
 
-test "an entry with no address is found by its original recipient" {
+test "the history finds an entry with no address by its original recipient" {
   with_server(() => {
     _ = deliver(report([original_recipient("rfc822; {ann}") + entry("di", "failed", "5.1.1")]))
     [event] = history("address={ann}") else panic("one entry makes one event")
@@ -147,7 +147,7 @@ test "an entry with no address is found by its original recipient" {
   })
 }
 
-test "a filter that isn't an address or an outcome is refused" {
+test "the history refuses a filter that isn't an address or an outcome" {
   with_server(() => {
     for query in ["outcome=bounced", "outcome=not_listed", "outcome=", "address=ann", "address="] {
       expect pat().get("/history?{query}").status() == 400

@@ -38,7 +38,7 @@ test "without a token, no route tells who is listed or suspended" {
   })
 }
 
-test "nor does an LMTP reply" {
+test "no LMTP reply tells who is listed or suspended" {
   with_server(() => {
     if each(false, true) { _ = put_list(ann_and_bo) }
     if each(false, true) { _ = deliver(report([entry(ann, "failed", "5.2.1")])) }

@@ -149,7 +149,7 @@ test "however a session is split, it gets the same replies and saves the same by
   )
 }
 
-test "so does one with every move, sent a byte at a time" {
+test "a session with every move, sent a byte at a time, gets the model's replies and saves its bytes" {
   check_session(
     [
       :rcpt(:one),

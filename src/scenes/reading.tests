@@ -26,7 +26,7 @@ test "a report with no report-type is read like any other" {
   })
 }
 
-test "it's unreadable with a wrong or empty report-type, another type or no closing boundary" {
+test "a report is unreadable with a wrong or empty report-type, another type or no closing boundary" {
   with_server(() => {
     message = each(
       untyped.replace("boundary=b", "boundary=b; report-type=disposition-notification"),
@@ -41,7 +41,7 @@ test "it's unreadable with a wrong or empty report-type, another type or no clos
   })
 }
 
-test "it's unreadable if its only status is in a report that it encloses" {
+test "a report with no report-type is unreadable if its only status is in one that it encloses" {
   with_server(() => {
     message = "Content-Type: multipart/report; boundary=b\r\n\r\n"
       + "--b\r\n{attached(ann_failed)}\r\n--b--\r\n"

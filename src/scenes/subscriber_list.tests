@@ -19,7 +19,7 @@ test "a new list replaces the old one, and survives a power failure" {
   })
 }
 
-test "a list with a bad line changes nothing" {
+test "a list with a bad line is refused, and changes nothing" {
   with_server(() => {
     reply = put_list("ann@example.com\nbo\n")
     expect reply.status() == 400
@@ -28,7 +28,7 @@ test "a list with a bad line changes nothing" {
   })
 }
 
-test "so does a list with no address in it" {
+test "a list with no address in it is refused, and changes nothing" {
   with_server(() => {
     _ = put_list(ann_and_bo)
     reply = put_list(each("", "\n \r\n\t\n", "\u{FEFF}\r\n"))

@@ -33,7 +33,7 @@ test "a permanent failure suspends that subscriber alone, and staff see why" {
   })
 }
 
-test "nothing else cuts off a subscriber's mail" {
+test "temporary trouble, someone else's failure or an unreadable report doesn't cut off mail" {
   with_server(() => {
     _ = put_list("{ann}\n{one}\n")
     for message in [
@@ -142,7 +142,7 @@ test "a note may have 500 bytes, and nothing is lifted with a longer one" {
   })
 }
 
-test "an empty note is none" {
+test "a lift with an empty note makes an event with no note" {
   with_server(() => {
     _ = put_list(all_three)
     _ = deliver(ann_failed)
