@@ -96,6 +96,15 @@ test "nothing is removed without a time and a token" {
   })
 }
 
+test "a removal with two times is refused, and removes nothing" {
+  with_server(() => {
+    id = deliver(free_text)
+    reply = pat().delete("/reports?before=2000-01-01T00:00:00Z&before={far_future}")
+    expect reply.status() == 400 and reply.text_at("error").contains("before")
+    expect report_ids() == [id]
+  })
+}
+
 test "one call removes more reports than fit on a page, or in a batch" {
   with_server(() => {
     _ = deliver_three()

@@ -36,11 +36,11 @@ pub fn send(connection: Str, text: Str) -> List<Text> {
 pub fn codes(replies: [Text]) -> Text { replies.map(reply => Text(reply.first_bytes(3))).join(" ") }
 
 // Opens a connection, and gets as far as the 354 that asks for the message.
-pub fn begin_message(connection: Str, recipients: [Str]) {
+pub fn begin_message(connection: Str, recipients: [Str], sender: Str = "") {
   connect_to(connection, 2424)
   expect codes(send(connection, "")) == "220"
   rcpt_lines = recipients.map(recipient => "RCPT TO:<{recipient}>\r\n").join("")
-  replies = send(connection, "LHLO mx.example\r\nMAIL FROM:<>\r\n{rcpt_lines}DATA\r\n")
+  replies = send(connection, "LHLO mx.example\r\nMAIL FROM:<{sender}>\r\n{rcpt_lines}DATA\r\n")
   expect codes(replies).ends_with("354")
 }
 
@@ -50,8 +50,8 @@ pub fn end_message(connection: Str, message: Str) -> List<Text> {
 }
 
 // Delivers a message on a new connection, and returns the id that it was saved under.
-pub fn deliver(message: Str, mailbox: Str = one) -> Text {
-  begin_message("mx", [mailbox])
+pub fn deliver(message: Str, mailbox: Str = one, sender: Str = "") -> Text {
+  begin_message("mx", [mailbox], sender)
   [reply] = send("mx", "{message}.\r\n") else panic("one recipient gets one reply")
   close("mx")
   reply.strip_prefix("250 2.0.0 <{mailbox}> Saved as report ") else panic("the report wasn't saved")

@@ -1,9 +1,9 @@
 // How reports are saved, and what staff see of them.
 import server/scenarios { close, power_loss, start }
-import ../samples { ann, ann_and_bo, ann_failed, bo }
+import ../samples { ann, ann_and_bo, ann_failed, bo, free_text }
 import ./helpers {
   begin_message, codes, deliver, end_message, expect_history_to_explain, history, mailing_list,
-  newest_message, one, outcomes, pat, put_list, send, two, with_server,
+  newest_message, one, outcomes, pat, put_list, report_ids, send, two, with_server,
 }
 
 with scenarios
@@ -21,6 +21,43 @@ test "staff can list the reports, see why one was unreadable, and download it" {
     expect pat().get("/reports/{first}").body == ann_failed
     expect newest_message() == "Subject: Café closed\r\n\r\nBack soon.\r\n"
     expect pat().get("/reports/unknown").status() == 404
+  })
+}
+
+test "a report is downloaded as an attachment that's named after its id" {
+  with_server(() => {
+    id = deliver(ann_failed)
+    download = pat().get("/reports/{id}")
+    expect download.bytes() == ann_failed
+    expect download.header("content-type") == "message/rfc822"
+    expect download.header("content-disposition")
+      == "attachment; filename=\"{id}.eml\"; filename*=UTF-8''{id}.eml"
+  })
+}
+
+test "reports are listed a page at a time, and one that arrives between pages moves none" {
+  with_server(() => {
+    ids = List.filled_by(101, i => deliver("{i}\r\n"))
+    expect report_ids() == ids[1..].reversed()
+    cursor = pat().get("/reports").text_at("next")
+
+    _ = deliver(free_text)
+    second = pat().get("/reports?cursor={cursor}")
+    expect second.int_at("reports.size") == 1 and second.text_at("reports.0.id") == ids[0]
+    expect not second.body.contains(`"next"`)
+  })
+}
+
+test "a report keeps the sender that its message first came from" {
+  with_server(() => {
+    id = deliver("hello\r\n", sender: "daemon@mx.example")
+    expect deliver("hello\r\n", sender: "") == id
+    page = pat().get("/reports")
+    expect report_ids() == [id] and page.int_at("reports.0.deliveries") == 2
+    expect page.text_at("reports.0.sender") == "daemon@mx.example"
+
+    _ = deliver(free_text, sender: "")
+    expect pat().get("/reports").json_at("reports.0.sender") == `""`
   })
 }
 

@@ -124,11 +124,13 @@ test "staff can lift a suspension, until a new report arrives" {
 }
 
 // Either route, up to where a note's text would begin.
-const lifts_with_note: List<Text> = ["/suspensions?address={ann}&note=", "/suspensions/{ann}?note="]
+fn lifts_with_note(address: Str) -> List<Text> {
+  ["/suspensions?address={address}&note=", "/suspensions/{address}?note="]
+}
 
 test "a note may have 500 bytes, and nothing is lifted with a longer one" {
   with_server(() => {
-    route = each(lifts_with_note)
+    route = each(lifts_with_note(ann))
     _ = put_list(all_three)
     _ = deliver(ann_failed)
     longest = "é".repeat(250)
@@ -142,11 +144,21 @@ test "a note may have 500 bytes, and nothing is lifted with a longer one" {
   })
 }
 
+test "a note that's too long is refused even if there's nothing to lift" {
+  with_server(() => {
+    route = each(lifts_with_note(bo))
+    _ = put_list(ann_and_bo)
+    expect pat().delete(route + "x".repeat(501)).status() == 400
+    expect pat().delete(route + "x".repeat(500)).status() == 404
+    expect history().is_empty()
+  })
+}
+
 test "a lift with an empty note makes an event with no note" {
   with_server(() => {
     _ = put_list(all_three)
     _ = deliver(ann_failed)
-    expect pat().delete(each(lifts_with_note)).status() == 204
+    expect pat().delete(each(lifts_with_note(ann))).status() == 204
     expect history()[0].outcome == "lifted" and history()[0].note is none
   })
 }
