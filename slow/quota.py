@@ -1,23 +1,14 @@
 #!/usr/bin/env python3
-# Follows README.md's advice on a disk quota, with the built server under a stand-in for one. Run
-# it from the project's top, after `stet build`:
-#
-#     PROGRAM=$PWD/tmp/main PORT=2424 slow/quota.py
+# Follows README.md's advice on a disk quota, with the built server under a stand-in for one.
 import base64
 import os
 import shutil
-import subprocess
-import sys
-import tempfile
 import time
 
-HERE = os.path.dirname(os.path.abspath(__file__))
-sys.path.insert(0, os.path.join(HERE, "..", "test"))
-import run as harness
-from run import clear_out, deliver, failure, report, run, start_server, whole_history
+from disk import size_on_disk, wait_for_room
+from harness import PROGRAM, PROJECT, Server, clear_out, delay, deliver, report, run, whole_history
 
 QUOTA = 850  # Sizes are in MiB.
-confirmed = []
 
 
 def set_quota(size):
@@ -26,31 +17,28 @@ def set_quota(size):
     os.replace("next_quota", "quota")
 
 
-def size_on_disk():
-    return int(subprocess.run(["du", "-sm", "data"], capture_output=True).stdout.split()[0])
+def server_under_quota():
+    set_quota(QUOTA)
+    stand_in = os.path.join(PROJECT, "slow", "with_quota.py")
+    return Server(stand_in, LIMITED_PROGRAM=PROGRAM, STET_MEMORY="768M")
 
 
-def stop_server():
-    harness.server.terminate()
-    harness.server.wait(60)
-
-
-# Each bounce has 80 KB, suspends nobody, and makes one event with a diagnostic of its own.
-def bounce_is_saved():
+# Each bounce has 80 KB, suspends nobody, and makes one event with a diagnostic of its own. If it's
+# saved, that diagnostic is added to `confirmed`.
+def bounce_is_saved(confirmed):
     mark = os.urandom(8).hex()
-    delay = failure(1, b"Diagnostic-Code: %s\r\n" % mark.encode()).replace(b"failed", b"delayed")
     filler = base64.encodebytes(os.urandom(60_000)).replace(b"\n", b"\r\n")
-    [code] = deliver(report(delay) + filler)
+    [code] = deliver(report(delay(1, b"Diagnostic-Code: %s\r\n" % mark.encode())) + filler)
     assert code in (250, 451)
     if code == 250:
-        confirmed.append(mark)
+        confirmed.add(mark)
     return code == 250
 
 
-def use_up_the_quota():
+def use_up_the_quota(confirmed):
     last_saved = time.monotonic()
     while time.monotonic() - last_saved < 40:
-        if bounce_is_saved():
+        if bounce_is_saved(confirmed):
             last_saved = time.monotonic()
         else:
             time.sleep(1)
@@ -58,62 +46,60 @@ def use_up_the_quota():
 
 def clear_out_and_wait_for_room():
     assert clear_out() > 0
-    began = time.monotonic()
-    while size_on_disk() > QUOTA / 3:
-        assert time.monotonic() - began < 300, f"{size_on_disk()} MiB is still in use"
-        time.sleep(1)
+    wait_for_room(QUOTA / 3)
 
 
-def expect_all_to_be_well():
-    assert all(bounce_is_saved() for _ in range(1000))
-    assert set(confirmed) <= {event.get("diagnostic") for event in whole_history("")}
+def expect_all_to_be_well(confirmed):
+    assert all(bounce_is_saved(confirmed) for _ in range(1000))
+    assert confirmed <= {event.get("diagnostic") for event in whole_history("")}
 
 
 def clearing_out_at_a_third_of_the_quota_avoids_the_trouble():
-    for _ in range(3):
-        while size_on_disk() <= QUOTA / 3:
-            assert all(bounce_is_saved() for _ in range(50))
-        clear_out_and_wait_for_room()
-    expect_all_to_be_well()
+    confirmed = set()
+    with server_under_quota():
+        for _ in range(3):
+            while size_on_disk() <= QUOTA / 3:
+                assert all(bounce_is_saved(confirmed) for _ in range(50))
+            clear_out_and_wait_for_room()
+        expect_all_to_be_well(confirmed)
 
 
 def raising_the_quota_for_a_while_is_a_way_out():
-    use_up_the_quota()
-    stop_server()
-    set_quota(2 * QUOTA + 500)
-    start_server()
-    clear_out_and_wait_for_room()
-    stop_server()  # It may hold removed files open, which a quota counts and `du` doesn't.
-    set_quota(QUOTA)
-    start_server()
-    expect_all_to_be_well()
+    confirmed = set()
+    with server_under_quota() as server:
+        use_up_the_quota(confirmed)
+        server.stop(timeout=60)
+        set_quota(2 * QUOTA + 500)
+        server.start()
+        clear_out_and_wait_for_room()
+        # It may hold removed files open, which a quota counts and `du` doesn't.
+        server.stop(timeout=60)
+        set_quota(QUOTA)
+        server.start()
+        expect_all_to_be_well(confirmed)
 
 
-def so_is_moving_the_folder_for_a_while():
-    use_up_the_quota()
-    stop_server()
-    os.mkdir("elsewhere")
-    shutil.copytree("data", "elsewhere/data")
-    os.chdir("elsewhere")
-    set_quota(1 << 20)  # This folder has one of its own, which is never reached.
-    start_server()
-    clear_out_and_wait_for_room()
-    stop_server()
-    os.chdir("..")
-    shutil.rmtree("data")
-    shutil.copytree("elsewhere/data", "data")
-    start_server()
-    expect_all_to_be_well()
+def moving_the_folder_for_a_while_is_a_way_out():
+    confirmed = set()
+    with server_under_quota() as server:
+        use_up_the_quota(confirmed)
+        server.stop(timeout=60)
+        os.mkdir("elsewhere")
+        shutil.copytree("data", "elsewhere/data")
+        os.chdir("elsewhere")
+        set_quota(1 << 20)  # This folder has one of its own, which is never reached.
+        server.start()
+        clear_out_and_wait_for_room()
+        server.stop(timeout=60)
+        os.chdir("..")
+        shutil.rmtree("data")
+        shutil.copytree("elsewhere/data", "data")
+        server.start()
+        expect_all_to_be_well(confirmed)
 
 
-with tempfile.TemporaryDirectory() as folder:
-    os.chdir(folder)
-    set_quota(QUOTA)
-    os.environ["LIMITED_PROGRAM"] = os.environ["PROGRAM"]
-    os.environ["PROGRAM"] = os.path.join(HERE, "with_quota.py")
-    os.environ["STET_MEMORY"] = "768M"
-    run(
-        clearing_out_at_a_third_of_the_quota_avoids_the_trouble,
-        raising_the_quota_for_a_while_is_a_way_out,
-        so_is_moving_the_folder_for_a_while,
-    )
+run(
+    clearing_out_at_a_third_of_the_quota_avoids_the_trouble,
+    raising_the_quota_for_a_while_is_a_way_out,
+    moving_the_folder_for_a_while_is_a_way_out,
+)
