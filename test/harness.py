@@ -54,6 +54,10 @@ class Server:
         for _ in ("LMTP", "HTTP"):
             assert self.process.stdout.readline(), "the server didn't start"
 
+    # Returns the exit code of a server that shouldn't be able to start.
+    def fail_to_start(self):
+        return subprocess.run(self.command, env=self.environment, timeout=30).returncode
+
     # Returns the exit code.
     def stop(self, timeout=30):
         self.process.terminate()

@@ -1,16 +1,39 @@
 #!/usr/bin/env python3
 # Checks the built server for what a simulation can't show: someone else's LMTP client, a real kill,
-# many clients, and the largest inputs.
+# a second process, many clients, limited memory and the largest inputs.
 import concurrent.futures
+import contextlib
+import os
+import smtplib
 import socket
 
 from harness import (
-    LMTP_PORT, MAILBOX, Server, address, clear_out, connect, deliver, failure, list_of,
+    LMTP_PORT, MAILBOX, Server, address, clear_out, connect, deliver, deliver_on, failure, list_of,
     newest_reports, put_list, report, run, staff, whole_history)
 
 MAX_MESSAGE = 10 << 20
 MAX_HEADER = 1 << 20
 MAX_LIST = 32 << 20
+ANN_AND_BO = b"ann@example.com\nbo@example.com\n"
+
+
+# ## Starting
+
+def with_data_there_the_server_starts_only_on_its_own_folder():
+    with Server():
+        put_list(ANN_AND_BO)
+    assert Server(data="missing", DATA_THERE="1").fail_to_start() == 2
+    assert not os.path.exists("missing")
+    with Server(DATA_THERE="1"):
+        assert staff("/mailing-list") == ANN_AND_BO
+
+
+def a_second_server_can_share_neither_the_data_nor_the_lmtp_port():
+    with Server():
+        put_list(ANN_AND_BO)
+        assert Server(lmtp_port=LMTP_PORT + 2, staff_port=LMTP_PORT + 3).fail_to_start() == 3
+        assert Server(data="other", staff_port=LMTP_PORT + 3).fail_to_start() == 1
+        assert staff("/mailing-list") == ANN_AND_BO
 
 
 # ## Clients
@@ -25,6 +48,19 @@ def confirmed_reports_from_many_clients_survive_a_kill():
         assert staff("/mailing-list") == list_of([200])
         suspended = [event["address"].encode() for event in whole_history("outcome=suspended")]
         assert sorted(suspended) == [address(n) for n in range(200)]
+
+
+def a_client_more_than_the_memory_allows_is_put_off_and_the_others_are_served():
+    for memory, allowed in (("768M", 9), ("2G", 25)):
+        with Server(data=memory, STET_MEMORY=memory):
+            put_list(ANN_AND_BO)
+            clients = [connect() for _ in range(allowed)]
+            with contextlib.closing(smtplib.LMTP(timeout=30)) as one_more:
+                greeting = one_more.connect("127.0.0.1", LMTP_PORT)
+            assert greeting == (421, b"4.3.2 Too busy, try again later")
+            for n, client in enumerate(clients):
+                assert deliver_on(client, b"%d\r\n" % n) == [250]
+                client.quit()
 
 
 def a_post_from_a_web_page_delivers_nothing():
@@ -137,7 +173,10 @@ def the_largest_list_and_report_work():
 
 
 run(
+    with_data_there_the_server_starts_only_on_its_own_folder,
+    a_second_server_can_share_neither_the_data_nor_the_lmtp_port,
     confirmed_reports_from_many_clients_survive_a_kill,
+    a_client_more_than_the_memory_allows_is_put_off_and_the_others_are_served,
     a_post_from_a_web_page_delivers_nothing,
     the_largest_message_is_saved_and_a_larger_one_is_refused,
     a_bare_lf_ends_no_line_in_a_message_that_is_skipped,
