@@ -96,8 +96,9 @@ test "whatever the layout, each entry is read as it was written" (fates: Fates, 
         expect fate.matches(position, found)
       }
 
-      expect found.recipient is some(address) and Text(address) == fate.person.address
-      expect found.original.map(original => Text(original)) == fate.other_addressee()
+      expect found.final_recipient is some(address) and Text(address) == fate.person.address
+      expect found.original_recipient.other_address().map(original => Text(original))
+        == fate.other_addressee()
       expect found.diagnostic == diagnostic(position)
     }
   }

@@ -10,22 +10,31 @@ const max_diagnostic_size = 1_000  // The saved message has the rest.
 
 pub type Action = failed | delayed | delivered | relayed | expanded
 
-// What the report says about one recipient.
+// What the report says about one recipient. The final recipient is the address that the mail
+// reached, or none if that isn't an Internet address.
 pub data Entry {
-  recipient: Address?,                   // the Final-Recipient, if it's an Internet address
-  original: Address? = none,             // the Original-Recipient, if it's a different one
-  has_illegible_original: Bool = false,  // whether that has an @, and yet can't be read
+  final_recipient: Address?,
+  original_recipient: OriginalRecipient,
   action: Action,
   status: Text,
   diagnostic: Text?,
 }
 
-// Whether the mail was first addressed to someone else, who may be unknown.
-pub fn Entry.is_forwarded(self) -> Bool { @original is not none or @has_illegible_original }
+// Whom the mail was first addressed to, compared with the final recipient.
+pub type OriginalRecipient =
+  | same  // The field names the final recipient, has no @, or is missing.
+  | other(Address)
+  | illegible  // The field has an @ but can't be read, so it counts as someone else.
+
+pub fn OriginalRecipient.other_address(self) -> Address? {
+  if self is :other(address) { address } else { none }
+}
+
+pub fn Entry.is_forwarded(self) -> Bool { @original_recipient is not :same }
 
 // Whose own entry this is. A forwarded copy's fate is nobody's.
 pub fn Entry.owner(self) -> Address? {
-  if @is_forwarded() { none } else { @recipient }
+  if @is_forwarded() { none } else { @final_recipient }
 }
 
 // Both are needed. A sender that gives up retrying reports `failed` with a 4.x.x status, and one
@@ -91,22 +100,19 @@ fn begin_field(edit group: Group, line: Str) -> Position fails Unreadable {
 }
 
 fn read_entry(group: Group) -> Entry fails Unreadable {
-  // The fate of mail that was addressed to one person is never given to another.
+  // The fate of mail that was addressed to one person is never given to another, even if their
+  // address can't be read.
   claim if succeeds and result.owner() is some(person) {
-    original_address(group) is none or original_address(group) == person
-  }
-
-  // An original recipient with an @ in it is never passed over.
-  claim if succeeds and result.owner() is some(person) and original_has_at_sign(group) {
     original_address(group) == person
+      or (original_address(group) is none and not original_has_at_sign(group))
   }
 
   // An entry is its final recipient's or nobody's, and is theirs unless it names someone else.
   claim if succeeds {
-    result.owner() == final_address(group)
+    result.owner() == result.final_recipient
       or (result.owner() is none
         and if original_address(group) is some(original) {
-          final_address(group) != original
+          result.final_recipient != original
         } else {
           original_has_at_sign(group)
         })
@@ -114,30 +120,23 @@ fn read_entry(group: Group) -> Entry fails Unreadable {
 
   // Both addresses are kept, unless they're the same.
   claim if succeeds {
-    result.recipient == final_address(group)
-      and if original_address(group) == result.recipient {
-        result.original is none
+    final_address(group) returns final
+      and result.final_recipient == final
+      and if original_address(group) == final {
+        result.original_recipient.other_address() is none
       } else {
-        result.original == original_address(group)
+        result.original_recipient.other_address() == original_address(group)
       }
   }
 
-  if not (bare_value(group, :final_recipient) is some(recipient) and recipient.has(';')) {
-    fail Unreadable.bad_recipient
-  }
-
+  final_recipient = final_address(group)
   action = bare_value(group, :action) else fail Unreadable.bad_action
   status = bare_value(group, :status) else fail Unreadable.bad_status
   if not is_status_code(status) { fail Unreadable.bad_status }
 
-  reached = final_address(group)
-  addressee = original_address(group)
   Entry {
-    recipient: reached,
-    original: if addressee == reached { none } else { addressee },
-    has_illegible_original: addressee is none
-      and group.get(:original_recipient) is some(value)
-      and value.has('@'),
+    final_recipient,
+    original_recipient: compare_original(group, final_recipient),
     action: Action.from_name(action.lower_ascii()) else fail Unreadable.bad_action,
     status,
     diagnostic: group.get(:diagnostic_code)
@@ -149,15 +148,24 @@ spec fn original_has_at_sign(group: Group) -> Bool {
   group.get(:original_recipient) is some(value) and value.has('@')
 }
 
-// It's none if the field is malformed, or doesn't hold one address of the type rfc822.
-fn final_address(group: Group) -> Address? {
-  value = try bare_value(group, :final_recipient)
-  (address_type, address) = value.cut(';')
+// Every entry needs this field, as `type; address`. The result is none unless that's one address of
+// the type rfc822.
+fn final_address(group: Group) -> Address? fails Unreadable {
+  value = bare_value(group, :final_recipient) else fail Unreadable.bad_recipient
+  (address_type, some(address)) = value.cut(';') else fail Unreadable.bad_recipient
   if not address_type.trim().equals_no_case_ascii("rfc822") { return none }
-  internet_address((try address).trim())
+  internet_address(address.trim())
 }
 
-// This may have any type, or none. What has an @ isn't a type, but perhaps another address.
+fn compare_original(group: Group, final_recipient: Address?) -> OriginalRecipient {
+  if original_address(group) is some(original) {
+    return if final_recipient == original { :same } else { :other(original) }
+  }
+
+  if group.get(:original_recipient) is some(value) and value.has('@') { :illegible } else { :same }
+}
+
+// This field may have any type, or none. What has an @ isn't a type, but perhaps another address.
 fn original_address(group: Group) -> Address? {
   value = try bare_value(group, :original_recipient)
   if internet_address(value) is some(untyped) { return untyped }

@@ -59,8 +59,8 @@ test "a recipient that isn't one Internet address is nobody" {
 test "an original recipient is kept even if the final one isn't an address" {
   fields = original_recipient("rfc822; ann@example.com") + "Final-Recipient: x400; /G=Ann/\r\n"
   [entry] = parse("{opening}{fields}{failed}") else panic("there's one entry")
-  expect entry.recipient is none and entry.owner() is none
-  expect entry.original == Address("ann@example.com")
+  expect entry.final_recipient is none and entry.owner() is none
+  expect entry.original_recipient == :other(Address("ann@example.com"))
 }
 
 const address_pieces: List<Text> = [

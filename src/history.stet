@@ -22,8 +22,8 @@ pub fn Outcome.from_label(label: Str) -> Outcome? {
 pub data Event {
   at: Moment,
   outcome: Outcome,
-  address: Address?,
-  original: Address?,
+  address: Address?,   // the final recipient
+  original: Address?,  // the original recipient, if that's another address
   action: Action?,
   status: Text,
   diagnostic: Text?,
@@ -36,8 +36,8 @@ pub fn Event.of_entry(entry: Entry, outcome: Outcome, report_id: Str, at: Moment
   Event {
     at,
     outcome,
-    address: entry.recipient,
-    original: entry.original,
+    address: entry.final_recipient,
+    original: entry.original_recipient.other_address(),
     action: entry.action,
     status: entry.status,
     diagnostic: entry.diagnostic,

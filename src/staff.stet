@@ -100,14 +100,14 @@ data SuspensionPage is Json { suspensions: List<SuspensionView>, next: Text? }
 fn suspension_view(address: Address, suspension: Suspension) -> SuspensionView {
   // Staff see the reason that was saved, and the report that it came from.
   claim result.address == address.written() and result.report == suspension.report_id
-  claim result.status == suspension.entry.status
-  claim result.diagnostic == suspension.entry.diagnostic
+  claim result.status == suspension.reason.status
+  claim result.diagnostic == suspension.reason.diagnostic
 
   SuspensionView {
     address: address.written(),
     since: suspension.since,
-    status: suspension.entry.status,
-    diagnostic: suspension.entry.diagnostic,
+    status: suspension.reason.status,
+    diagnostic: suspension.reason.diagnostic,
     report: suspension.report_id,
   }
 }

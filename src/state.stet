@@ -26,29 +26,33 @@ pub data Message { bytes: List<u8> }
 
 type Digest = [u8; 32]  // The SHA-256 of a message.
 
-// An entry that suspended someone, so its original recipient wasn't illegible. This has its own
-// type because once a saved one gains a field, the server can't open older data on a full disk.
-pub data SavedEntry {
-  recipient: Address?,
-  original: Address? = none,
-  action: Action,
+// Why someone is suspended: what their own entry in a report said.
+//
+// These fields have to stay as they're saved, even though the rules fix three of them. After any
+// change the server would have to write as it opens older data, which it can't on a full disk.
+pub data Reason {
+  recipient: Address?,        // the final recipient, who is the subscriber
+  original: Address? = none,  // the original recipient if that's another address, so always none
+  action: Action,             // always failed
   status: Text,
   diagnostic: Text?,
 }
 
-fn SavedEntry.of(entry: Entry) -> SavedEntry {
-  Entry { recipient, original, action, status, diagnostic, .. } = entry
-  SavedEntry { recipient, original, action, status, diagnostic }
-}
-
-fn SavedEntry.whole(self) -> Entry {
-  SavedEntry { recipient, original, action, status, diagnostic } = self
-  Entry { recipient, original, action, status, diagnostic }
+fn Reason.of(entry: Entry) -> Reason {
+  Reason {
+    recipient: entry.final_recipient,
+    original: entry.original_recipient.other_address(),
+    action: entry.action,
+    status: entry.status,
+    diagnostic: entry.diagnostic,
+  }
 }
 
 // This is kept apart from the list, so that someone who leaves the list and returns stays
 // suspended.
-pub data Suspension { since: Moment, report_id: Text, entry: SavedEntry }
+pub data Suspension { since: Moment, report_id: Text, reason: Reason }
+
+pub Suspension is store.Row { reason as "entry" }
 
 pub data SuspensionIndexes { report: store.Index<Text> }
 
@@ -76,11 +80,12 @@ pub State is saved_state.Stored {
   // This runs after every change, and nothing is saved if a rule is broken.
   fn rules(before: State, after: State, edit tx: saved_state.Tx) {
     has_cause = after.suspensions.all_changes(before.suspensions, (address, _, new_row) => {
-      Suspension { entry, .. } = new_row else return true
+      Suspension { reason, .. } = new_row else return true
       before.subscribers.has(address)
-        and entry.whole().owner() == address
-        and entry.action is :failed
-        and entry.status.starts_with("5")
+        and reason.recipient == address
+        and reason.original is none
+        and reason.action is :failed
+        and reason.status.starts_with("5")
     })
 
     kept_cause = tx.keeps_rule("only a subscriber's own permanent failure suspends them", has_cause)
@@ -156,21 +161,29 @@ pub State is saved_state.Stored {
   }
 }
 
-// Each suspension's entry can be read from the saved bytes of the report that it names.
+// Each suspension's reason can be read from the saved bytes of the report that it names.
 spec fn State.has_true_reasons(self) -> Bool {
   every address: Address {
     if @suspensions.row(address) is some(suspension) {
       @messages.row(suspension.report_id) is some(message)
-        and has_entry(message.bytes, suspension.entry.whole())
-        and is_cause(suspension.entry.whole(), address)
+        and is_true_reason(suspension.reason, address, message.bytes)
     }
   }
 }
 
-spec fn has_entry(message: [u8], entry: Entry) -> Bool {
+// The message has a permanent failure that's this address's own, and the reason is what that says.
+spec fn is_true_reason(reason: Reason, address: Address, message: [u8]) -> Bool {
   bounce.read_report(message) returns _
     and bounce.read_report(message) is :entries(entries)
-    and entries.has(entry)
+    and any entry in entries { is_cause(entry, address) and quotes(reason, entry) }
+}
+
+spec fn quotes(reason: Reason, entry: Entry) -> Bool {
+  reason.recipient == entry.final_recipient
+    and reason.original is none
+    and reason.action == entry.action
+    and reason.status == entry.status
+    and reason.diagnostic == entry.diagnostic
 }
 
 pub proof fn new_state_has_true_reasons() { claim State {}.has_true_reasons() }
@@ -183,13 +196,13 @@ spec fn State.explains(self, address: Address) -> Bool {
   last is some(event)
     and event.outcome is :suspended
     and event.at == suspension.since
-    and gives_reason(event, suspension.entry.whole(), suspension.report_id)
+    and gives_reason(event, suspension)
 }
 
-spec fn gives_reason(event: Event, entry: Entry, report_id: Str) -> Bool {
-  event.status == entry.status
-    and event.diagnostic == entry.diagnostic
-    and event.report_id == report_id
+spec fn gives_reason(event: Event, suspension: Suspension) -> Bool {
+  event.status == suspension.reason.status
+    and event.diagnostic == suspension.reason.diagnostic
+    and event.report_id == suspension.report_id
 }
 
 pub proof fn new_state_explains_everyone() {
@@ -253,7 +266,7 @@ pub fn State.lift_suspension(
       and event.note == note
       and event.original is none
       and event.action is none
-      and gives_reason(event, suspension.entry.whole(), suspension.report_id)
+      and gives_reason(event, suspension)
   } else {
     identical(@history, old @history)
   }
@@ -266,8 +279,8 @@ pub fn State.lift_suspension(
     address,
     original: none,
     action: none,
-    status: ended.entry.status,
-    diagnostic: ended.entry.diagnostic,
+    status: ended.reason.status,
+    diagnostic: ended.reason.diagnostic,
     report_id: ended.report_id,
     by,
     note,
@@ -304,8 +317,8 @@ spec fn says_nothing_final(reading: Reading, address: Address) -> Bool {
 // What should come of an entry, given the State before its report and the entries before it.
 spec fn State.due_outcome(self, earlier: [Entry], entry: Entry) -> Outcome {
   if entry.action is not :failed or not entry.status.starts_with("5") { return :not_permanent }
-  address = entry.recipient else return :no_address
-  if entry.original is not none or entry.has_illegible_original { return :forwarded }
+  address = entry.final_recipient else return :no_address
+  if entry.original_recipient is :other(_) | :illegible { return :forwarded }
   if not @is_listed(address) { return :not_listed }
   if @is_suspended(address) or any other in earlier { is_cause(other, address) } {
     :already_suspended
@@ -316,10 +329,12 @@ spec fn State.due_outcome(self, earlier: [Entry], entry: Entry) -> Outcome {
 
 spec fn shows_entry(event: Event, entry: Entry, report_id: Str, at: Moment) -> Bool {
   event.at == at
-    and event.address == entry.recipient
-    and event.original == entry.original
+    and event.address == entry.final_recipient
+    and event.original == entry.original_recipient.other_address()
     and event.action == entry.action
-    and gives_reason(event, entry, report_id)
+    and event.status == entry.status
+    and event.diagnostic == entry.diagnostic
+    and event.report_id == report_id
     and event.by is none
     and event.note is none
 }
@@ -400,8 +415,7 @@ pub fn State.receive(edit self, new_id: Str, now: Moment, arrival: Arrival) -> T
     if not (old self).is_suspended(address) and @suspensions.row(address) is some(suspension) {
       suspension.report_id == result
         and suspension.since == now
-        and has_entry(arrival.message, suspension.entry.whole())
-        and is_cause(suspension.entry.whole(), address)
+        and is_true_reason(suspension.reason, address, arrival.message)
     }
   }
 
@@ -470,13 +484,8 @@ fn State.apply_entries(edit self, report_id: Str, now: Moment, entries: [Entry])
   for entry in entries {
     outcome = @outcome_of(entry)
     @history.add(Event.of_entry(entry, outcome, report_id, now))
-    if outcome is :suspended and entry.recipient is some(address) {
-      @suspensions.insert(address, Suspension {
-        since: now,
-        report_id,
-        entry: SavedEntry.of(entry),
-      })
-
+    if outcome is :suspended and entry.final_recipient is some(address) {
+      @suspensions.insert(address, Suspension { since: now, report_id, reason: Reason.of(entry) })
       count += 1
     }
   }
@@ -487,7 +496,7 @@ fn State.apply_entries(edit self, report_id: Str, now: Moment, entries: [Entry])
 // Someone who's already suspended keeps their first reason.
 fn State.outcome_of(self, entry: Entry) -> Outcome {
   if not entry.is_permanent_failure() { return :not_permanent }
-  address = entry.recipient else return :no_address
+  address = entry.final_recipient else return :no_address
   if entry.is_forwarded() { return :forwarded }
   if not @subscribers.has(address) { return :not_listed }
   if @suspensions.has(address) { :already_suspended } else { :suspended }
@@ -584,8 +593,17 @@ pub fn State.record_suspensions(edit self, addresses: [Address]) {
   claim identical(self, State { ..old self, history: @history })
 
   for address in addresses {
-    Suspension { since, report_id, entry } =
+    Suspension { since, report_id, reason } =
       @suspensions.get(address) else panic("nothing is lifted until all are recorded")
-    @history.add(Event { ..Event.of_entry(entry.whole(), :suspended, report_id, since), address })
+    @history.add(Event {
+      at: since,
+      outcome: :suspended,
+      address,
+      original: reason.original,
+      action: reason.action,
+      status: reason.status,
+      diagnostic: reason.diagnostic,
+      report_id,
+    })
   }
 }

@@ -33,27 +33,27 @@ test "from a message's bytes, just the subscribers with a permanent failure are 
   expect not state.suspensions.has(stranger)
 }
 
-// Each failure has the person it was addressed to, if that's given, and the one that it reached.
+// Each failure has its original recipient, if that's given, and its final one.
 test "a subscriber's reason is the first failure of mail that wasn't meant for someone else" (
   failures: [(Person?, Person)],
 ) {
   var entries = List<Text>()
-  for i, (addressee, reached) in failures {
-    original = addressee.map(person => samples.original_recipient("rfc822; {person.address}"))
-    fields = samples.entry(reached.address, "failed", "5.1.1")
-    entries.push("{original else ""}{fields}Diagnostic-Code: {i}\r\n")
+  for i, (original, final) in failures {
+    original_field = original.map(person => samples.original_recipient("rfc822; {person.address}"))
+    fields = samples.entry(final.address, "failed", "5.1.1")
+    entries.push("{original_field else ""}{fields}Diagnostic-Code: {i}\r\n")
   }
 
   var state = state_with_list()
   _ = state.receive("r1", Moment.epoch(), Arrival(envelope, samples.report(entries)))
   for (person, address) in [(Person.ann, ann), (Person.bo, bo)] {
-    own = failures.find_where(((addressee, reached)) => {
-      reached == person and (addressee is none or addressee == person)
+    own = failures.find_where(((original, final)) => {
+      final == person and (original is none or original == person)
     })
 
     expect state.suspensions.has(address) == (own is not none)
     if state.suspensions.get(address) is some(suspension) {
-      expect suspension.entry.diagnostic == own.map(i => "{i}")
+      expect suspension.reason.diagnostic == own.map(i => "{i}")
     }
   }
 }
@@ -96,8 +96,8 @@ test "a report that was saved as unreadable suspends nobody when it's sent again
 
 test "a suspension that a forwarded entry once caused stays when its report is sent again" {
   message = ann_failed.replace("Action:", samples.original_recipient("rfc822; {bo}") + "Action:")
-  entry = SavedEntry { recipient: ann, action: :failed, status: "5.1.1", diagnostic: none }
-  suspension = Suspension { since: Moment.epoch(), report_id: "r1", entry }
+  reason = Reason { recipient: ann, action: :failed, status: "5.1.1", diagnostic: none }
+  suspension = Suspension { since: Moment.epoch(), report_id: "r1", reason }
   var state = state_with_old_report(message, none, suspended: 1)
   state.suspensions.put(ann, suspension)
   expect state.receive("r2", Moment.epoch(), Arrival(envelope, message)) == "r1"
@@ -167,9 +167,9 @@ test "old suspensions get one event each, by time and then address, wherever tha
   for second in 0..2 {
     for (person, address) in [(Person.ann, ann), (Person.bo, bo), (Person.stranger, stranger)] {
       if is_later.get(person) != (second == 1) { continue }
-      entry = SavedEntry { recipient: address, action: :failed, status: "5.1.1", diagnostic: none }
+      reason = Reason { recipient: address, action: :failed, status: "5.1.1", diagnostic: none }
       since = Moment.from_seconds(second)
-      state.suspensions.put(address, Suspension { since, report_id: "r1", entry })
+      state.suspensions.put(address, Suspension { since, report_id: "r1", reason })
       expected.push((since, address))
     }
   }
@@ -194,28 +194,28 @@ fn is_allowed(message: Str = "hello", user: Str = "pat", make_edit: fn(edit Stat
   tx.broken_rule is none
 }
 
-fn may_suspend(address: Address, entry: SavedEntry, report_id: Str = "r1") -> Bool {
+fn may_suspend(address: Address, reason: Reason, report_id: Str = "r1") -> Bool {
   is_allowed(state => state.suspensions.put(address, Suspension {
     since: Moment.epoch(),
     report_id,
-    entry,
+    reason,
   }))
 }
 
 test "a suspension needs a subscriber's own permanent failure, and a saved report" {
-  failure = SavedEntry { recipient: ann, action: :failed, status: "5.1.1", diagnostic: none }
+  failure = Reason { recipient: ann, action: :failed, status: "5.1.1", diagnostic: none }
   expect may_suspend(ann, failure)
   expect not may_suspend(bo, failure)
-  expect not may_suspend(stranger, SavedEntry { ..failure, recipient: stranger })
-  expect not may_suspend(ann, SavedEntry { ..failure, original: bo })
-  expect not may_suspend(ann, SavedEntry { ..failure, action: :delayed })
-  expect not may_suspend(ann, SavedEntry { ..failure, status: "4.5.5" })
+  expect not may_suspend(stranger, Reason { ..failure, recipient: stranger })
+  expect not may_suspend(ann, Reason { ..failure, original: bo })
+  expect not may_suspend(ann, Reason { ..failure, action: :delayed })
+  expect not may_suspend(ann, Reason { ..failure, status: "4.5.5" })
   expect not may_suspend(ann, failure, "r2")
 }
 
 test "a suspension can be lifted, but its reason can't be replaced" {
-  later = SavedEntry { recipient: ann, action: :failed, status: "5.2.1", diagnostic: none }
-  suspension = Suspension { since: Moment.epoch(), report_id: "r1", entry: later }
+  later = Reason { recipient: ann, action: :failed, status: "5.2.1", diagnostic: none }
+  suspension = Suspension { since: Moment.epoch(), report_id: "r1", reason: later }
   expect not is_allowed(ann_failed, state => state.suspensions.put(ann, suspension))
   expect is_allowed(ann_failed, state => state.suspensions.remove(ann))
 }
