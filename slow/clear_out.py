@@ -4,8 +4,7 @@ import concurrent.futures
 import os
 import time
 
-from disk import size_on_disk, wait_for_room
-from harness import Server, clear_out, deliver, newest_reports, run
+from support import Server, clear_out, deliver, newest_reports, run, size_on_disk, wait_for_room
 
 
 def deliver_bounce(_=None):

@@ -1,6 +1,6 @@
 #!/usr/bin/env python3
 # Times the history's pages on the built server.
-from harness import (
+from support import (
     Server, address, delay, deliver, failure, history_page, list_of, put_list, report, run)
 
 

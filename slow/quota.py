@@ -5,8 +5,9 @@ import os
 import shutil
 import time
 
-from disk import size_on_disk, wait_for_room
-from harness import PROGRAM, PROJECT, Server, clear_out, delay, deliver, report, run, whole_history
+from support import (
+    PROGRAM, PROJECT, Server, clear_out, delay, deliver, report, run, size_on_disk, wait_for_room,
+    whole_history)
 
 QUOTA = 850  # Sizes are in MiB.
 

@@ -1,5 +1,4 @@
-# Starts the built server and calls it, for the checks in test/run.py and in slow/, which has a link
-# to this file.
+# Starts the built server and calls it, for the checks in test/run.py and in slow/.
 #
 # The test runner sets PROGRAM and PORT. Without those, this runs what `stet build` wrote.
 import json
@@ -10,7 +9,7 @@ import tempfile
 import time
 import urllib.request
 
-PROJECT = os.path.dirname(os.path.dirname(os.path.realpath(__file__)))
+PROJECT = os.path.dirname(os.path.dirname(os.path.abspath(__file__)))
 PROGRAM = os.path.abspath(os.environ.get("PROGRAM", os.path.join(PROJECT, "tmp", "main")))
 LMTP_PORT = int(os.environ.get("PORT", 2424))
 STAFF_PORT = LMTP_PORT + 1

@@ -1,8 +1,14 @@
-# Measures the server's data folder, in MiB.
+# What the scripts in this folder share: all of test/harness.py, and the size of the data folder.
+import os
 import subprocess
+import sys
 import time
 
+sys.path.insert(0, os.path.join(os.path.dirname(os.path.abspath(__file__)), "..", "test"))
+from harness import *
 
+
+# Sizes are in MiB.
 def size_on_disk():
     return int(subprocess.run(["du", "-sm", "data"], capture_output=True).stdout.split()[0])
 
