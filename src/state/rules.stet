@@ -4,75 +4,45 @@ part of state
 pub State is saved_state.Stored {
   // This runs after every change, and nothing is saved if a rule is broken.
   fn rules(before: State, after: State, edit tx: saved_state.Tx) {
-    has_cause = after.suspensions.all_changes(before.suspensions, (address, _, new_row) => {
-      Suspension { reason, .. } = new_row else return true
-      before.subscribers.has(address)
-        and reason.recipient == address
-        and reason.original is none
-        and reason.action is :failed
-        and reason.status.starts_with("5")
-    })
-
-    kept_cause = tx.keeps_rule("only a subscriber's own permanent failure suspends them", has_cause)
+    kept_cause = tx.keeps_rule(
+      "only a subscriber's own permanent failure suspends them",
+      has_causes(before, after),
+    )
     proved require kept_cause
 
-    has_first_reason = after.suspensions.all_changes(
-      before.suspensions,
-      (_, old_row, new_row) => old_row is none or new_row is none,
-    )
-    kept_reason = tx.keeps_rule("a suspension keeps its first reason", has_first_reason)
+    kept_reason = tx.keeps_rule("a suspension keeps its first reason", keeps_reasons(before, after))
     proved require kept_reason
 
-    has_report = after.suspensions.all_new_values(
-      before.suspensions,
-      suspension => suspension.report_id,
-      id => after.reports.has(id) and after.messages.has(id),
-    )
-    kept_report = tx.keeps_rule("a suspension is saved with its report", has_report)
+    kept_report = tx.keeps_rule("a suspension is saved with its report", has_reports(before, after))
     proved require kept_report
 
-    are_whole = after.messages.all_changes(before.messages, (id, old_row, new_row) => {
-      old_row is none or (new_row is none and not after.reports.has(id))
-    })
-      and after.reports.all_changes(before.reports, (id, _, new_row) => {
-        new_row is not none or not after.messages.has(id)
-      })
-
-    kept_whole = tx.keeps_rule("a message never changes, and is removed with its report", are_whole)
+    kept_whole = tx.keeps_rule(
+      "a message never changes, and is removed with its report",
+      keeps_reports_whole(before, after),
+    )
     proved require kept_whole
 
-    has_evidence = after.reports.all_changes(
-      before.reports,
-      (id, _, new_row) => new_row is not none or not after.is_evidence(id),
-    )
-    kept_evidence = tx.keeps_rule("a report stays while a suspension names it", has_evidence)
+    kept_evidence =
+      tx.keeps_rule("a report stays while a suspension names it", keeps_evidence(before, after))
     proved require kept_evidence
 
-    // A digest outlasts its report, and only then may it be given to another.
-    are_known = after.report_ids.all_changes(before.report_ids, (_, old_id, new_id) => {
-      id = old_id else return true
-      new_id is not none and not before.messages.has(id)
-    })
-
-    kept_digests = tx.keeps_rule("a saved message is always known by its digest", are_known)
+    kept_digests =
+      tx.keeps_rule("a saved message is always known by its digest", keeps_digests(before, after))
     proved require kept_digests
 
-    are_fixed = after.history.events.all_old_rows(before.history.events, _ => false)
-    kept_events = tx.keeps_rule("an event is never changed or removed", are_fixed)
+    kept_events = tx.keeps_rule("an event is never changed or removed", keeps_events(before, after))
     proved require kept_events
 
-    has_list = after.subscribers.size() > 0 or before.subscribers.size() == 0
-    kept_list = tx.keeps_rule("the list is never emptied", has_list)
+    kept_list = tx.keeps_rule("the list is never emptied", keeps_a_list(before, after))
     proved require kept_list
 
-    // Only a staff token gives a change a user. A proof can't see the sign-in, so this is guarded.
-    is_permitted = tx.user_id != ""
-      or (after.subscribers.all_changes(before.subscribers, (_, _, _) => false)
-        and after.suspensions.all_old_rows(before.suspensions, _ => false))
-    tx.guard_rule("only staff change the list or lift a suspension", is_permitted)
-
-    removes_none = after.reports.all_changes(before.reports, (_, _, new_row) => new_row is not none)
-    tx.guard_rule("only staff remove a report", tx.user_id != "" or removes_none)
+    // Only a staff token gives a change a user. A proof can't see that, so these are only guarded.
+    is_staff = tx.user_id != ""
+    tx.guard_rule(
+      "only staff change the list or lift a suspension",
+      is_staff or keeps_list_and_suspensions(before, after),
+    )
+    tx.guard_rule("only staff remove a report", is_staff or keeps_reports(before, after))
 
     // These aren't checked as the server runs, since that would mean reading each report again, or
     // the whole history.
@@ -85,6 +55,77 @@ pub State is saved_state.Stored {
     }
   }
 }
+
+// ## Rules that are checked on every change
+
+fn has_causes(before: State, after: State) -> Bool {
+  after.suspensions.all_changes(before.suspensions, (address, _, new_row) => {
+    Suspension { reason, .. } = new_row else return true
+    before.subscribers.has(address)
+      and reason.recipient == address
+      and reason.original is none
+      and reason.action is :failed
+      and reason.status.starts_with("5")
+  })
+}
+
+fn keeps_reasons(before: State, after: State) -> Bool {
+  after.suspensions.all_changes(
+    before.suspensions,
+    (_, old_row, new_row) => old_row is none or new_row is none,
+  )
+}
+
+fn has_reports(before: State, after: State) -> Bool {
+  after.suspensions.all_new_values(
+    before.suspensions,
+    suspension => suspension.report_id,
+    id => after.reports.has(id) and after.messages.has(id),
+  )
+}
+
+fn keeps_reports_whole(before: State, after: State) -> Bool {
+  after.messages.all_changes(before.messages, (id, old_row, new_row) => {
+    old_row is none or (new_row is none and not after.reports.has(id))
+  })
+    and after.reports.all_changes(before.reports, (id, _, new_row) => {
+      new_row is not none or not after.messages.has(id)
+    })
+}
+
+fn keeps_evidence(before: State, after: State) -> Bool {
+  after.reports.all_changes(
+    before.reports,
+    (id, _, new_row) => new_row is not none or not after.is_evidence(id),
+  )
+}
+
+// A digest outlasts its report, and only then may it be given to another.
+fn keeps_digests(before: State, after: State) -> Bool {
+  after.report_ids.all_changes(before.report_ids, (_, old_id, new_id) => {
+    id = old_id else return true
+    new_id is not none and not before.messages.has(id)
+  })
+}
+
+fn keeps_events(before: State, after: State) -> Bool {
+  after.history.events.all_old_rows(before.history.events, _ => false)
+}
+
+fn keeps_a_list(before: State, after: State) -> Bool {
+  after.subscribers.size() > 0 or before.subscribers.size() == 0
+}
+
+fn keeps_list_and_suspensions(before: State, after: State) -> Bool {
+  after.subscribers.all_changes(before.subscribers, (_, _, _) => false)
+    and after.suspensions.all_old_rows(before.suspensions, _ => false)
+}
+
+fn keeps_reports(before: State, after: State) -> Bool {
+  after.reports.all_changes(before.reports, (_, _, new_row) => new_row is not none)
+}
+
+// ## Rules that are only proved
 
 // Each suspension's reason can be read from the saved bytes of the report that it names.
 spec fn State.has_true_reasons(self) -> Bool {
