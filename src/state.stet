@@ -70,7 +70,7 @@ pub type State {
     store.Table(),
   pub readonly reports: store.Table<Text, Report, store.OnDisk> = store.Table(),
   pub readonly messages: store.Table<Text, Message, store.OnDisk> = store.Table(),
-  report_ids: store.Table<Digest, Text, store.OnDisk> = store.Table(),
+  report_ids: store.Table<Digest, Text, store.OnDisk> = store.Table(),  // These outlast reports.
   pub readonly history: History = History(),
 }
 
