@@ -5,8 +5,8 @@ import server/saved_state
 import ./session { Envelope }
 import ./state { database, Arrival, State }
 
-pub type Outcome = saved(report_id: Text) | too_large | not_saved
-pub data FinalReply { recipient: Text, outcome: Outcome }
+pub type SaveResult = saved(report_id: Text) | too_large | not_saved
+pub data FinalReply { recipient: Text, save_result: SaveResult }
 
 // Reading and saving a report can take over ten times its size in memory, so large ones take turns.
 const large_size = 1 << 20
@@ -20,7 +20,7 @@ pub fn deliver(envelope: Envelope, message: List<u8>?) -> List<FinalReply> {
   // Nobody is told that a report is saved unless this message was put in the State under that id,
   // and the store has confirmed the change.
   claim every reply in result {
-    if reply.outcome is :saved(id) {
+    if reply.save_result is :saved(id) {
       message is some(bytes) and was_received(id, bytes) and was_confirmed(id)
     }
   }
@@ -28,12 +28,17 @@ pub fn deliver(envelope: Envelope, message: List<u8>?) -> List<FinalReply> {
   // The store is asked to save every message that isn't too large, and if it does, all are told so.
   claim if message is not none { saved_state.Database<State>.change<Text> called }
   claim every reply in result {
-    (reply.outcome is :too_large) == (message is none)
-      and (reply.outcome is :saved(_)) == (saved_state.Database<State>.change<Text> returned _)
+    (reply.save_result is :too_large) == (message is none)
+      and (reply.save_result is :saved(_)) == (saved_state.Database<State>.change<Text> returned _)
   }
 
-  outcome: Outcome = if message is some(bytes) { save_in_turn(envelope, bytes) } else { :too_large }
-  envelope.recipients.map(recipient => FinalReply { recipient, outcome })
+  save_result: SaveResult = if message is some(bytes) {
+    save_in_turn(envelope, bytes)
+  } else {
+    :too_large
+  }
+
+  envelope.recipients.map(recipient => FinalReply { recipient, save_result })
 }
 
 spec fn was_received(id: Text, bytes: [u8]) -> Bool {
@@ -47,13 +52,13 @@ spec fn was_confirmed(id: Text) -> Bool {
 }
 
 // If the wait is canceled, as by a shutdown, the store decides what becomes of the message.
-fn save_in_turn(envelope: Envelope, message: [u8]) -> Outcome {
+fn save_in_turn(envelope: Envelope, message: [u8]) -> SaveResult {
   if message.size < large_size { return save(envelope, message) }
   semaphore.with_permit(Turns, () => save(envelope, message)) catch _ { save(envelope, message) }
 }
 
 // One change saves the report for all of its recipients, and returns once that's on disk.
-fn save(envelope: Envelope, message: [u8]) -> Outcome {
+fn save(envelope: Envelope, message: [u8]) -> SaveResult {
   arrival = Arrival(envelope, message)
   id = database.change(rules.no_caller(), (state, tx) => {
     // The State that this change hands to the store has the message.
@@ -69,12 +74,12 @@ fn save(envelope: Envelope, message: [u8]) -> Outcome {
 }
 
 pub fn FinalReply.line(self) -> Text {
-  claim result.starts_with("2") == (@outcome is :saved(_))
+  claim result.starts_with("2") == (@save_result is :saved(_))
 
   // A report that wasn't saved is put off, and not refused, so the mail system sends it again.
-  claim result.starts_with("4") == (@outcome is :not_saved)
+  claim result.starts_with("4") == (@save_result is :not_saved)
 
-  match @outcome {
+  match @save_result {
     :saved(id) => "250 2.0.0 <{@recipient}> Saved as report {id}\r\n"
     :too_large => "552 5.3.4 <{@recipient}> Message too large\r\n"
     :not_saved => "451 4.3.0 <{@recipient}> Can't save the report, try again later\r\n"
