@@ -16,6 +16,7 @@ import ./address { Address }
 import ./delivery
 import ./staff
 import ./state { database }
+import ./strict_queries { StrictQueries }
 import ./talk
 
 // Saves bounced reminders, and suspends mail to subscribers whose addresses have failed for good.
@@ -68,7 +69,7 @@ fn serve_staff(address: net.Address, tokens: config.Tokens) {
     http.json_errors,
     staff.add_routes,
     store: database.upkeep(),
-    order: staff.StrictQueries {},
+    order: StrictQueries {},
   )
 }
 

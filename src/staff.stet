@@ -1,7 +1,7 @@
 // The HTTP routes for staff. Whoever has a staff token may use all of them.
 import error
+import format
 import json { Json }
-import url
 import server/http { Request, Response, SignedIn }
 import server/verbs { Verbs }
 import ./address { Address }
@@ -13,60 +13,66 @@ import ./subscriber_list
 const max_list_size = 32 << 20  // About a million addresses.
 const page_size = 100
 
+const replace_list_route = "PUT /subscribers"
+const mailing_list_route = "GET /mailing-list"
+const suspensions_route = "GET /suspensions"
+const lift_by_path_route = "DELETE /suspensions/:address*"
+const lift_by_address_route = "DELETE /suspensions"
+const reports_route = "GET /reports"
+const download_route = "GET /reports/:id"
+const clear_out_route = "DELETE /reports"
+const history_route = "GET /history"
+const standing_route = "GET /standing"
+
 pub fn add_routes(edit router: http.Router<Text>) {
-  generous = http.Options { max_body: max_list_size, time_limit: 2m, cpu: 1m, memory: 4 << 30 }
-  router.with(generous, whole_list => {
-    whole_list.write("PUT /subscribers", replace_subscribers)
-    whole_list.read("GET /mailing-list", mailing_list)
+  router.with(whole_list_limits, group => {
+    group.write(replace_list_route, replace_subscribers)
+    group.read(mailing_list_route, mailing_list)
   })
 
-  patient = http.Options { time_limit: forever, cpu: 1m }
-  router.with(patient, long_work => long_work.write("DELETE /reports", clear_out_reports))
+  router.with(clear_out_limits, group => group.write(clear_out_route, clear_out_reports))
 
-  router.read("GET /suspensions", list_suspensions)
-  router.write("DELETE /suspensions/:address*", lift_by_path)
-  router.write("DELETE /suspensions", lift_by_query)
-  router.read("GET /reports", list_reports)
-  router.read("GET /reports/:id", download_report)
-  router.read("GET /history", list_events)
-  router.read("GET /standing", show_standing)
+  router.read(suspensions_route, list_suspensions)
+  router.write(lift_by_path_route, lift_by_path)
+  router.write(lift_by_address_route, lift_by_address)
+  router.read(reports_route, list_reports)
+  router.read(download_route, download_report)
+  router.read(history_route, list_events)
+  router.read(standing_route, show_standing)
 }
 
-// The query parameters that each route takes. The library would ignore any other.
-table takes(route: Str, parameter: Str) -> Bool {
-  "GET /suspensions" or "GET /reports" | "cursor"                           => true
-  "DELETE /suspensions/:address*"      | "note"                             => true
-  "DELETE /suspensions"                | "address" or "note"                => true
-  "DELETE /reports"                    | "before"                           => true
-  "GET /history"                       | "address" or "outcome" or "cursor" => true
-  "GET /standing"                      | "address"                          => true
-  _                                    | _                                  => false
+// A route's query parameters are the fields of its handler's query type, so to add a parameter, add
+// a field there. Any other is refused (strict_queries.stet).
+pub table parameters_of(route: Str) -> [Str] {
+  staff.suspensions_route     => fields_of<PageQuery>
+  staff.lift_by_path_route    => fields_of<LiftByPathQuery>
+  staff.lift_by_address_route => fields_of<LiftByAddressQuery>
+  staff.reports_route         => fields_of<PageQuery>
+  staff.clear_out_route       => fields_of<ClearOutQuery>
+  staff.history_route         => fields_of<HistoryQuery>
+  staff.standing_route        => fields_of<StandingQuery>
+  else                        => []
 }
 
-// Keeps a call with any other parameter from reaching its route.
-pub data StrictQueries {}
+const fields_of<Q: http.Query>: List<Str> = format.names_of<Q, http.InQuery>()
 
-pub StrictQueries is http.Order<Text> {
-  fn answer(self, edit arrived: http.Arrived<Text>, steps: http.OrderSteps<Text>) -> Response {
-    arrived.require_path()
-    found = arrived.require_route()
-    method: Str = if found.method == "HEAD" { "GET" } else { found.method }
-    route = "{method} {arrived.pattern(found)}"
-    query = arrived.request().target().cut('?').1 else ""
-    unknown = url.parse_query(query).map(pair => pair.name).filter(name => not takes(route, name))
-    if unknown.is_empty() { return arrived.run(steps, found) }
-    arrived.require_caller()
-    refusal("unknown query parameter: {unknown.join(", ")}")
-  }
+// These routes handle the whole list at once, and the largest takes about a minute.
+const whole_list_limits: http.Options = http.Options {
+  max_body: max_list_size,
+  time_limit: 2m,
+  cpu: 1m,  // the most that the library allows
+  // A million addresses need more than the 256 MiB that a request usually gets. This sets nothing
+  // aside, and is only high enough to be out of the way. The limit that counts is the whole
+  // server's, such as 768 MiB, and a list that doesn't fit in that gets 507.
+  memory: 4 << 30,
 }
 
-data Refusal is Json { error: Text }
-
-// Unlike `error.bad_request`, this can quote the caller, and isn't logged.
-fn refusal(reason: Str) -> Response { http.json(400, json.encode(Refusal { error: reason })) }
+// A removal goes through every report, and there may be any number. So it has no time limit, and
+// the most CPU time that the library allows.
+const clear_out_limits: http.Options = http.Options { time_limit: forever, cpu: 1m }
 
 // A page's `next` is the cursor for the page after it.
-data Paging is http.Query { cursor: Text = "" }
+data PageQuery is http.Query { cursor: Text = "" }
 
 // ## Subscribers
 
@@ -74,11 +80,11 @@ data ListSaved is Json { subscribers: Int }
 
 fn replace_subscribers(caller: SignedIn<Text>, request: Request, body: http.Body) -> Response {
   list = subscriber_list.parse(body.bytes) catch line {
-    return refusal("line {line.number} isn't an e-mail address")
+    fail error.bad_request("line {line.number} isn't an e-mail address")
   }
 
   // That's likelier to be a failed export than a wish to mail nobody.
-  if list.is_empty() { return refusal("the list has no address in it") }
+  if list.is_empty() { fail error.bad_request("the list has no address in it") }
 
   database.write(request, caller, (state, _) => {
     state.replace_subscribers(list)
@@ -112,31 +118,35 @@ fn suspension_view(address: Address, suspension: Suspension) -> SuspensionView {
   }
 }
 
-fn list_suspensions(_: SignedIn<Text>, request: Request, paging: Paging) -> SuspensionPage {
+fn list_suspensions(_: SignedIn<Text>, request: Request, query: PageQuery) -> SuspensionPage {
   database.read(request, state => {
     page = state.suspensions.all()
-      .page(paging.cursor, page_size, (address, row) => suspension_view(address, row))
+      .page(query.cursor, page_size, (address, row) => suspension_view(address, row))
     SuspensionPage { suspensions: page.items, next: page.next }
   })
 }
 
 type Note = Text where it.size <= 500
-data Why is http.Query { note: Note? }  // An empty one is read as none.
+data LiftByPathQuery is http.Query { note: Note? }  // An empty one is read as none.
 
 fn lift_by_path(
   caller: SignedIn<Text>,
   request: Request,
   address: http.WithSlashes,
-  why: Why,
+  query: LiftByPathQuery,
 ) -> Response {
-  lift_suspension(caller, request, address.text, why.note)
+  lift_suspension(caller, request, address.text, query.note)
 }
 
 // The router refuses a path that has . or .. as a segment, as the address a/./b@example.com would.
-data Whom is http.Query { address: Text, note: Note? }
+data LiftByAddressQuery is http.Query { address: Text, note: Note? }
 
-fn lift_by_query(caller: SignedIn<Text>, request: Request, whom: Whom) -> Response {
-  lift_suspension(caller, request, whom.address, whom.note)
+fn lift_by_address(
+  caller: SignedIn<Text>,
+  request: Request,
+  query: LiftByAddressQuery,
+) -> Response {
+  lift_suspension(caller, request, query.address, query.note)
 }
 
 fn lift_suspension(
@@ -179,11 +189,11 @@ fn report_view(id: Text, report: Report) -> ReportView {
 }
 
 // The newest comes first.
-fn list_reports(_: SignedIn<Text>, request: Request, paging: Paging) -> ReportPage {
+fn list_reports(_: SignedIn<Text>, request: Request, query: PageQuery) -> ReportPage {
   database.read(request, state => {
     page = state.reports.all()
       .reversed()
-      .page(paging.cursor, page_size, (id, row) => report_view(id, row))
+      .page(query.cursor, page_size, (id, row) => report_view(id, row))
     ReportPage { reports: page.items, next: page.next }
   })
 }
@@ -198,13 +208,12 @@ fn download_report(_: SignedIn<Text>, request: Request, id: Str) -> Response {
 const max_batch_reports = 200
 const max_batch_bytes = 8 << 20
 
-data Clearing is http.Query { before: Text }
+data ClearOutQuery is http.Query { before: Text }
 data Cleared is Json { removed: Int }
 
 // This goes from the newest report to the oldest, so it never meets one that's saved meanwhile.
-fn clear_out_reports(caller: SignedIn<Text>, request: Request, clearing: Clearing) -> Cleared {
-  before =
-    cutoff.parse(clearing.before) else fail error.bad_request("before isn't an RFC 3339 time")
+fn clear_out_reports(caller: SignedIn<Text>, request: Request, query: ClearOutQuery) -> Cleared {
+  before = cutoff.parse(query.before) else fail error.bad_request("before isn't an RFC 3339 time")
   var removed = 0, cursor = ""
   loop {
     page = database.read(request, state => {
@@ -263,16 +272,16 @@ fn event_view(event: Event) -> EventView {
   }
 }
 
-data EventSearch { address: Text?, outcome: Text?, cursor: Text = "" }
+data HistoryQuery { address: Text?, outcome: Text?, cursor: Text = "" }
 
 // An empty filter is refused, so that everyone's events can't pass for one subscriber's.
-EventSearch is http.Query { null_is_none = false }
+HistoryQuery is http.Query { null_is_none = false }
 
-fn list_events(_: SignedIn<Text>, request: Request, search: EventSearch) -> EventPage {
-  address = search.address.map(text => read_address(text))
-  outcome = search.outcome.map(text => read_outcome(text))
+fn list_events(_: SignedIn<Text>, request: Request, query: HistoryQuery) -> EventPage {
+  address = query.address.map(text => read_address(text))
+  outcome = query.outcome.map(text => read_outcome(text))
   database.read(request, state => {
-    page = state.history.page(address, outcome, search.cursor, page_size)
+    page = state.history.page(address, outcome, query.cursor, page_size)
     EventPage { events: page.items.map(event => event_view(event)), next: page.next }
   })
 }
@@ -287,7 +296,7 @@ fn read_outcome(text: Str) -> Outcome {
 
 // ## Standing
 
-data Lookup is http.Query { address: Text }
+data StandingQuery is http.Query { address: Text }
 data Standing is Json { address: Text, listed: Bool, mailed: Bool, suspension: SuspensionView? }
 
 fn standing(state: State, address: Address) -> Standing {
@@ -302,7 +311,7 @@ fn standing(state: State, address: Address) -> Standing {
   Standing { address: address.written(), listed, mailed: listed and suspension is none, suspension }
 }
 
-fn show_standing(_: SignedIn<Text>, request: Request, lookup: Lookup) -> Standing {
-  address = read_address(lookup.address)
+fn show_standing(_: SignedIn<Text>, request: Request, query: StandingQuery) -> Standing {
+  address = read_address(query.address)
   database.read(request, state => standing(state, address))
 }

@@ -1,5 +1,5 @@
 // Queries that a route can't take.
-import server/scenarios { anonymous, Reply, TestClient }
+import server/scenarios { anonymous, Reply, TestClient, served_routes }
 import ../samples { ann, ann_and_bo, bo, cy, entry, free_text, report, sample }
 import ./helpers { clear_out, deliver, far_future, history, pat, put_list, with_server }
 
@@ -78,6 +78,10 @@ fn sound_calls(report_id: Str) -> List<(Text, List<Text>)> {
     ("DELETE /reports", ["before={far_future}"]),
     ("PUT /subscribers", []),
   ]
+}
+
+test "the sound calls leave out no route" {
+  with_server(() => { expect sound_calls("1").size == served_routes().size })
 }
 
 test "every route takes its own parameters, and refuses any other, wherever it comes" (
