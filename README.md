@@ -1,135 +1,166 @@
 # Renewal Mail Bounce Sink
-An LMTP server (RFC 2033) for a magazine's bounced renewal reminders. It saves each bounce, answers separately for each bounce mailbox, and reads the delivery report inside (RFC 3464). A subscriber is suspended when their own entry has `Action: failed` and a `Status` that begins with 5. Staff supply the list, see the suspensions and their history, and clear out old reports, by HTTP.
+A magazine emails renewal reminders, and some of them bounce. This server receives those bounces from the magazine's mail system, by LMTP (RFC 2033). It saves each one, reads the delivery report inside (RFC 3464), and suspends mail to the subscribers whose addresses have failed for good.
 
-## Running it
-    stet build
-    export TOKEN=$(od -An -N16 -tx1 /dev/urandom | tr -d ' ')
-    STAFF_TOKENS=pat:$TOKEN tmp/main --listen 127.0.0.1:2424 --staff 127.0.0.1:8080 \
-      --mailbox bounces@mag.example --data data &
+A subscriber is suspended only when their own entry in a report has `Action: failed` and a `Status` that begins with 5. Staff use HTTP to supply the subscriber list, and to fetch the mailing list, which leaves out whoever is suspended. **Send reminders to the mailing list,** since that's how a suspension takes effect.
 
-Repeat `--mailbox` for each bounce mailbox. `STAFF_TOKENS` has `name:token` pairs, with commas between them. LMTP has no sign-in and neither port has TLS, so keep both on a network that you trust. SIGTERM stops the server.
+## Trying it
+Run these commands in one shell, from the project's top. They need `stet`, `curl` and `python3`. The comments show what comes back, though your ids and times will differ.
 
-Give it 768 MiB of memory, or 2 GiB for a list of a million or so. 512 MiB is only enough if the largest reports come one at a time. A list that doesn't fit gets 507. The worst 10 MiB message takes about 150 MB to read or to save, and a connection that runs out of memory is dropped with no final reply.
+Build the server, and start it with a token for a member of staff called Pat.
 
-Supply the list, deliver a bounce as the mail system would, and see the result:
+```sh
+stet build
+TOKEN=$(od -An -N16 -tx1 /dev/urandom | tr -d ' ')
+STAFF_TOKENS=pat:$TOKEN tmp/main --listen 127.0.0.1:2424 --staff 127.0.0.1:8080 \
+  --mailbox bounces@mag.example --data data 2>server.log &
+sleep 2
+# LMTP on 127.0.0.1:2424
+# ready 8080
+```
 
-    staff() { curl -s -H "Authorization: Bearer $TOKEN" "127.0.0.1:8080$@"; }
-    printf 'ann@example.com\nbo@example.com\n' | staff /subscribers -X PUT --data-binary @-
-    python3 -c 'import smtplib; smtplib.LMTP("127.0.0.1", 2424).sendmail("", "bounces@mag.example", open("sample.eml").read())'
-    staff /suspensions     # Ann, whose mailbox is gone, and the reason
-    staff /mailing-list    # Bo, whose mail was only delayed
-    staff '/history?address=bo@example.com'     # that delay
-    staff '/standing?address=ann@example.com'   # listed, but not mailed, and why
+Supply a list of two subscribers.
 
+```sh
+staff() { curl -s -H "Authorization: Bearer $TOKEN" "127.0.0.1:8080$@"; echo; }
+printf 'ann@example.com\nbo@example.com\n' | staff /subscribers -X PUT --data-binary @-
+# {"subscribers":2}
+```
+
+Deliver [sample.eml](sample.eml) as the mail system would. It says that Ann's mailbox is gone, and that Bo's mail is only delayed. This prints nothing if the bounce is saved.
+
+```sh
+python3 -c 'import smtplib; smtplib.LMTP("127.0.0.1", 2424).sendmail("", "bounces@mag.example", open("sample.eml").read())'
+```
+
+Ann is now suspended, and Bo still gets his reminders. The last line stops the server.
+
+```sh
+staff /suspensions
+# {"suspensions":[{"address":"ann@example.com","since":"2027-01-07T06:00:00.123Z","status":"5.1.1","diagnostic":"smtp; 550 5.1.1 No such user","report":"0665e1f0a3b2c4d5e6f708192a3b4c5d"}]}
+staff /mailing-list
+# bo@example.com
+kill $!
+```
+
+## What staff can do
 | Route | What it does |
 |-|-|
-| `PUT /subscribers` | Replaces the list with the body, which has one address on each line. One with no address gets 400, and the old list stays |
-| `GET /mailing-list` | Lists the subscribers who aren't suspended. **Send reminders to this list**, since that's how a suspension takes effect |
-| `GET /suspensions` | Lists who is suspended and since when, with the status, the diagnostic and the report's id |
-| `DELETE /suspensions/ADDRESS` | Lifts a suspension. Percent-encode the address. Add `note=TEXT` to the query to say why, in up to 500 bytes |
-| `DELETE /suspensions?address=ADDRESS` | Does the same, and also takes an address that a path can't hold, such as `a/./b@example.com` |
-| `GET /reports` | Lists what has arrived, newest first, with the reason for any that's unreadable |
-| `GET /reports/ID` | Downloads a report's whole message |
-| `DELETE /reports?before=TIME` | Removes the reports received before that time, unless a suspension still names them |
-| `GET /history` | Lists an event for each entry in a report and for each lift, the last made first. Filter by `address=ADDRESS`, `outcome=OUTCOME` or both |
-| `GET /standing?address=ADDRESS` | Says whether an address is `listed` and `mailed`, and gives its `suspension` if it has one |
+| `PUT /subscribers` | It replaces the list with the body, which has one address on each line. |
+| `GET /mailing-list` | It lists the subscribers who aren't suspended. |
+| `GET /standing?address=ADDRESS` | It says whether an address is `listed` and `mailed`, and gives its `suspension` if it has one. |
+| `GET /suspensions` | It lists who is suspended, since when and why. |
+| `DELETE /suspensions/ADDRESS` | It lifts a suspension. Add `note=TEXT` to the query to say why, in up to 500 bytes. |
+| `DELETE /suspensions?address=ADDRESS` | It also lifts one, even for an address that a path can't hold, such as `a/./b@example.com`. |
+| `GET /reports` | It lists what has arrived, newest first, with the reason for any report that's unreadable. |
+| `GET /reports/ID` | It downloads a report's whole message. |
+| `DELETE /reports?before=TIME` | It [clears out](#clearing-out-reports) the reports that were received before that time. |
+| `GET /history` | It lists [events](#the-history), the last made first. Filter them by `address=ADDRESS`, `outcome=OUTCOME` or both. |
 
-Percent-encode an address in a query too, since a bare `+` is read as a space. Suspensions, reports and events come 100 at a time. If a reply has `next`, pass that as `cursor=` for more, with the same filters. A query parameter that a route doesn't take gets 400, with an error that names it, and the call changes nothing.
+Percent-encode each address, since a bare `+` in a query is read as a space. Suspensions, reports and events come 100 at a time. If a reply has `next`, pass that as `cursor=` for more, with the same filters. A query parameter that a route doesn't take gets 400, with an error that names it.
 
-After a message, each accepted recipient gets 250 if it's on disk, 451 if it may not be, or 552 if it's over 10 MiB. An unreadable report is saved and gets 250 too. [NOTES.md](NOTES.md) has the other rules.
+## Running it for real
+Repeat `--mailbox` for each bounce mailbox, and put commas between the `name:token` pairs in `STAFF_TOKENS`. LMTP has no sign-in and neither port has TLS, so keep both on a network that you trust.
+
+**Set `DATA_THERE=1` after the first start.** If its data folder is missing, the server starts empty, so every suspension is forgotten. With that setting, it refuses to start instead.
+
+After a message, each accepted recipient gets 250 if it's on disk, 451 if it may not be, or 552 if it's over 10 MiB. An unreadable report is saved and gets 250 too. [NOTES.md](NOTES.md) has the finer rules.
+
+**Give the server 768 MiB of memory,** or 2 GiB for a list of a million or so. It takes its limit from its container, or from a setting such as `STET_MEMORY=768M`. 768 MiB allows 9 LMTP clients at once, and 2 GiB allows 25. The next gets 421. A list that doesn't fit gets 507. The worst message takes about 150 MB, so 512 MiB is only enough if the largest come one at a time. A connection that runs out of memory is dropped with no final reply.
+
+| Exit code | What it means |
+|-|-|
+| 0 | SIGTERM stopped the server. |
+| 2 | A setting is wrong, or `DATA_THERE=1` is set and the data is missing. |
+| 3 | Another server is using the data. |
+| 4 | The data is damaged. |
+| 1 | Something else failed, as when a port is in use. |
+
+Stet's runtime may also exit with 101 after a panic, 102 if it runs out of memory, or 143 if a shutdown interrupts a write.
+
+## What's proved
+`stet prove` proves these rules for every input. The proofs begin with the entries, addresses and commands that the readers produce, and trust the store library to keep rows and to have a confirmed change on disk. They assume that no two different messages have the same SHA-256.
+
+**Who is suspended**
+- A new message suspends exactly the listed subscribers whose own entry is a permanent failure, and nobody else.
+- An entry is its final recipient's own, unless its `Original-Recipient` is read as another address, or has an @ and can't be read. Then it's nobody's.
+- A message that's sent again suspends nobody, even if its report was removed. If it wasn't, the message gets the same id.
+- No message changes the list or lifts a suspension, and nothing empties the list. A new list changes nothing else, and a lift leaves the other suspensions, the list and the reports alone.
+- The mailing list is exactly the subscribers who aren't suspended, and a standing agrees with it.
+
+**Why they're suspended**
+- No change to the store can suspend someone without their own permanent failure and a saved report, or replace their first reason.
+- No change can alter a message, remove it without its report or its report without it, or remove a report that a suspension names.
+- If the store began empty, the status and diagnostic that a suspension shows are those of the subscriber's own entry in the saved report.
+
+**The history**
+- A new readable report adds one event for each entry, in order, with that entry's fields and the right outcome. A lift adds one. An unreadable report, a repeat, a new list and a refused lift add none.
+- No change can alter or remove an event.
+- If the store began empty, an address is suspended exactly when its last `suspended` or `lifted` event is a `suspended` one, which has the suspension's time, reason and report. The same holds for an older suspension once it has its event.
+
+**Clearing out**
+- A removal works in batches. Of the reports that a batch reaches, it removes exactly those that were received before the time and that no suspension names. It counts them rightly, and changes nothing else.
+
+**The replies**
+- After LHLO, any sender can open a transaction, unless one is open. Within one, a recipient is accepted exactly when it's a bounce mailbox and fewer than 1,000 came before it. Any other gets a code of 400 or more. Unless the connection ends, that answer is sent once, before the next command is read.
+- Unless the connection ends, the 354 is followed by one final reply for each accepted recipient, in order, and nothing else.
+- A final reply is a success exactly when the store has confirmed that the bytes which were read are saved. Any refusal is temporary, unless the message is too large.
+
+## What's checked as it runs
+A change to the list, a lift or a removal isn't saved unless a signed-in member of staff made it. The proved rules that begin with "No change" are also checked before every save.
+
+## What's only tested
+`stet test --scripts` tries the rest on examples, on generated input and against plain models.
+- **The readers** have to find a report's entries, and read addresses, lists, times and LMTP commands. No damaged or enclosed report may give anyone another's action or status.
+- **A connection** has to match mailboxes, read the message after DATA, find its end, limit its size, remove doubled dots, word each final reply and begin the next transaction.
+- **The routes** have to pass on the right values, and get the addresses, JSON, filters, pages and downloads right. A call that gets 400 changes nothing. Without a token, no route or LMTP reply tells who is listed or suspended.
+- **A whole removal** has to reach every report but those saved meanwhile, add up the counts and free the room. A report's `received` has to be when it first arrived.
+- **A confirmed report, lift or removal** has to survive simulated crashes, power failures, disk faults and races.
+- **Data from before the history** has to open, and give each suspension one event, in the right order.
+- **The built server** has to handle the largest inputs, and save and clear out the largest reports in 768 MiB. The scripts in slow/, which are run by hand, try a million events, the removal of 100,000 reports, and the advice on a disk quota.
 
 ## The history
-An entry's event has its report's time (`at`) and id (`report`), its `Final-Recipient` (`address`), any different `Original-Recipient` (`original`), and its `action`, `status` and `diagnostic`. A field with no value is left out. Its `outcome` is the first of these that applies:
+Each entry of a new readable report makes an event. That has the report's time (`at`) and id (`report`), the `Final-Recipient` (`address`), any different `Original-Recipient` (`original`), and the `action`, `status` and `diagnostic`. A field with no value is left out. Its `outcome` is the first of these that applies:
 
-| Outcome | Means |
+| Outcome | What it means |
 |-|-|
-| `not-permanent` | The action isn't `failed`, or the status doesn't begin with 5 |
-| `no-address` | The `Final-Recipient` can't be read as an address |
-| `forwarded` | The mail was first addressed to someone else |
-| `not-listed` | The address isn't on the list |
-| `already-suspended` | It was suspended before, perhaps by an earlier entry of this report |
-| `suspended` | This entry suspended it |
+| `not-permanent` | The action isn't `failed`, or the status doesn't begin with 5. |
+| `no-address` | The `Final-Recipient` can't be read as an address. |
+| `forwarded` | The mail was first addressed to someone else. |
+| `not-listed` | The address isn't on the list. |
+| `already-suspended` | It was suspended before, perhaps by an earlier entry of this report. |
+| `suspended` | This entry suspended it. |
 
-A lift's outcome is `lifted`. Its event has `at`, `address`, who did it (`by`), any `note`, and the `status`, `diagnostic` and `report` of the suspension that it ended.
+A lift makes an event whose outcome is `lifted`. It has `at`, `address`, who did it (`by`), any `note`, and the `status`, `diagnostic` and `report` of the suspension that it ended.
 
-On data from before there was a history, the first start gives each suspension a `suspended` event before it listens, which takes about ten seconds for a million. If that's cut short, as by a full disk, the next start carries on. Old reports make no other events. The earlier version can't open the data afterward, so keep a copy if you may go back.
+## Forwarded reminders
+An entry whose `Original-Recipient` and `Final-Recipient` are different addresses suspends neither. So **address each reminder to the subscriber,** since one that's sent through an alias may suspend nobody. Likewise, a subscriber whose mail is forwarded to a dead mailbox may keep getting reminders. If `Original-Recipient` is missing, or has no @, a forward can't be noticed, and the entry counts for its `Final-Recipient`.
 
 ## Clearing out reports
-    staff '/reports?before=2026-01-01T00:00:00Z' -X DELETE    # {"removed":5000}
+`DELETE /reports?before=2026-01-01T00:00:00Z` removes the reports whose `received` is earlier, with their messages, and says how many, as in `{"removed":5000}`. The time is in RFC 3339, with any `+` written as `%2B`. The list, the suspensions and the history don't change, so an event may name a report that's gone.
 
-That removes the reports whose `received` is earlier, with their messages, and says how many. The time is in RFC 3339, with any `+` written as `%2B`, and anything else gets 400. The list, the suspensions and the history don't change, so an event may name a report that's gone.
-
-- **A report stays while a suspension names it,** so that staff can still see why that person is suspended. Once its suspensions are lifted, the next call can remove it.
-- **The disk room comes back in the background,** as the running server merges its files. After a large removal, most of it did so within a minute in our trials. The rest is free within a day, if the server stays up.
-- **It works on a full disk,** by using room that the store holds in reserve. If the disk takes no writes even then, the call gets 507. **It may not work once a quota is used up** (see below).
-- 100,000 reports of 80 KB take about 40 seconds, within 768 MiB, and bounces are saved meanwhile. A call that fails or is cut short may have removed some, so send it again.
-- If a removed message arrives again, it's saved under a new id, but suspends nobody and makes no events. Its SHA-256 is kept forever for that.
+- A report stays while a suspension names it, even if that address has left the list. Once its suspensions are lifted, the next call can remove it.
+- 100,000 reports of 80 KB take about 40 seconds, and bounces are saved meanwhile. A call that fails or is cut short may have removed some, so send it again.
+- The disk room comes back in the background. Most of it did so within a minute in our trials, and the rest is free within a day, if the server stays up.
+- It works on a full disk, by using room that the store holds in reserve. If the disk takes no writes even then, the call gets 507. **It may not work once a quota is used up.**
 
 ### Under a disk quota
 The store plans by the free room that `df` shows. Under a limit that `df` doesn't show, such as a user's quota, it begins merges that can't fit, and may spend its reserve on them. Once that quota is used up, clearing out may get 500, 503 or 507, or get 200 and free nothing, and bounces keep getting 451. A restart doesn't help, and a little more room may not. No confirmed report or event is lost. The sign is "the disk is full" in the log while `df` shows room.
 
 **To avoid it,** limit the data folder in a way that `df` shows, as with a volume of its own. Otherwise, clear out reports whenever `du -sm data` reaches a third of the quota. Merges need the rest.
 
-**To get out of it:**
+**To get out of it,** take these steps:
 1. Stop the server. The mail system keeps its bounces meanwhile.
 2. Give the folder room for twice its size and 500 MiB more, so 2,200 MiB in all for 850. Either raise the quota, or copy the whole folder to a disk that has that room, and pass the copy as `--data`.
 3. Start the server, and send `DELETE /reports` again. Bounces are now saved.
 4. Leave it running until the folder is under a third of the old quota. That took under a minute when every report was removed, but may take a day. If it stays larger, remove more reports, or keep the room.
 5. Stop the server. Put the quota back, or replace the old folder with the copy, and start it again.
 
-We tried this with a stand-in for a quota, which fails writes with EDQUOT, and not with a real one. It got the server stuck in 4 runs of 14, and both ways out worked on each of those.
+We tried both ways with a stand-in for a quota, and not with a real one.
 
-## Forwarded reminders
-An entry whose `Original-Recipient` and `Final-Recipient` are different addresses suspends neither. An `Original-Recipient` that has an @ but can't be read counts as a different one, and its event has no `original`. That has two limits:
-- **A forward that the report doesn't reveal can't be noticed.** If `Original-Recipient` is missing, or has no @, the entry counts for its `Final-Recipient`.
-- **Address each reminder to the subscriber,** since those sent through an alias may suspend nobody. Likewise, a subscriber whose mail is forwarded to a dead mailbox may keep getting reminders.
+## Data from before there was a history
+On such data, the first start gives each suspension a `suspended` event before it listens, which takes about ten seconds for a million. Old reports make no other events. It can't start while the disk is full, and if it's cut short, the next start carries on. The earlier version can't open the data afterward, so keep a copy if you may go back.
 
-## What's left out of the standards
-- **LMTP** has LHLO, MAIL, RCPT, DATA, RSET, NOOP, VRFY (always 252) and QUIT, with PIPELINING, ENHANCEDSTATUSCODES, 8BITMIME and SIZE. It leaves out CHUNKING, STARTTLS, AUTH, SMTPUTF8, the DSN parameters, EXPN and HELP. It adds no trace headers, and has no postmaster unless a `--mailbox` names one.
-- **Reports** are read from a `multipart/report` message's own `message/delivery-status` part, whether its `report-type` is `delivery-status` or is left out, and only by `Original-Recipient`, `Final-Recipient`, `Action`, `Status` and `Diagnostic-Code`. Bounces in free text, forwarded reports, a status in uuencode and `message/global-delivery-status` are saved as unreadable.
-- **Addresses** are ASCII, and a `Final-Recipient` is of the type `rfc822`. An entry for any other, or for one that has a domain in square brackets, a backslash, a source route, or a comment in its middle, matches nobody.
-
-## What's proved
-The proofs take the store library's word for how it keeps rows, and that a change which it confirms is on disk.
-
-**Who is suspended**
-- A new message suspends exactly the listed subscribers whose own entry is `failed` with a status that begins with 5. If it's unreadable, or only reports good news or temporary trouble for someone, nothing changes for them. The entries are whatever the reader finds in the message's bytes. **That it finds the right ones, and standardizes addresses rightly, is only tested.**
-- An entry whose `Original-Recipient` has an @, or is read as an address, is only ever the own entry of the address that it's read as. If that field has no @ and no address, or is read as the same address as the `Final-Recipient`, the entry belongs to its `Final-Recipient`. **Splitting a report into entries and fields, and reading the address in either field, are only tested.**
-- A message that's sent again suspends nobody, even if its report has been removed. If it hasn't, the message gets the same id. Both take it that no two different messages have the same SHA-256.
-- No message changes the list or lifts a suspension, and no change to the store empties the list.
-- The mailing list is exactly the subscribers who aren't suspended. Replacing the list changes nothing else. Lifting a suspension leaves the other suspensions, the list and the reports as they were. A standing agrees with the list, the mailing list and the suspensions. The routes that call these are only tested, and so are reading the list that staff supply and writing out its addresses.
-
-**Why they're suspended**
-- No change to the store can suspend someone without their own permanent failure and a saved report, replace a suspension's first reason, remove a report that a suspension names, remove a report or its message without the other, or alter a message. Those rules are also checked before every save.
-- Starting from an empty store, each suspension's status and diagnostic are those of that subscriber's own entry, as read from the saved bytes of the report that it names. Nothing checks that again for a suspension that an earlier version saved. Staff's view of a suspension has that status, diagnostic and report. Its JSON, the paging and the download are only tested.
-
-**The history**
-- A new readable report adds just one event for each entry, in order, with that entry's fields and the outcome in the table above. An unreadable report, a repeat and a new list add none. A lift adds one, about the suspension that it ended, and a refused lift adds none. That the routes pass on the right name, time and note is only tested.
-- No change to the store can alter or remove an event. That's also checked before every save.
-- Starting from an empty store, an address is suspended exactly when its last `suspended` or `lifted` event is a `suspended` one, and that event has the suspension's time, status, diagnostic and report. The same holds for an older suspension once it has been given its event. **That every older one is given just one, in the right order, is only tested. So are the filters, the paging and the JSON.**
-
-**Clearing out reports**
-- A call works in batches. Of the reports that a batch reaches, it removes exactly those that were received before the time and that no suspension names, with their messages, and counts them rightly. It changes nothing else, so it never removes a report whose `received` is at or after the time.
-- **That a report's `received` is when it arrived, and that a repeat doesn't move it, is only tested.**
-- **The call around the batches is only tested:** that it reads the time rightly and passes it on, reaches every report but those saved meanwhile, and adds up the counts. So is getting the disk room back.
-
-**The replies**
-- After LHLO, any sender can open a transaction, unless one is open. Within one, a recipient is accepted exactly when it's a bounce mailbox and fewer than 1,000 came before it. Any other gets a code of 400 or more. Unless the connection ends first, the client is sent that answer once, and nothing else, before the next command is read. Reading a command, matching an address to a mailbox, and that a new transaction can begin after a message or RSET, are only tested.
-- A message's recipients are exactly those that were accepted in its transaction. Unless the connection ends first, the client is sent the 354, then one final reply for each of them, in order, and nothing else in between. That the server goes on to read the message after every accepted DATA is only tested.
-- A final reply is a success exactly when the store has confirmed the change. A report is then saved with just the bytes that were read, whether the message is new or sent again. Any refusal is a temporary one, unless the message is too large. **Where a message ends, its size limit and the removal of doubled dots are only tested.** So is a final reply's text after its first digit: that it's one line, and gives the right recipient and id.
-
-## What's checked as it runs
-A change to the list, or one that lifts a suspension or removes a report, isn't saved unless a signed-in member of staff made it.
-
-## What's only tested
-- **Reading a report.** Drawn reports vary field order, case, folding, comments, original recipients and Base64, among enclosed and quoted reports. Each entry has to be read as it was written. With a line lost, moved or copied, nobody may get another's action or status. Damage that leaves a well-formed report can't be noticed, such as a lost `Original-Recipient`, a `Final-Recipient` that's moved into the middle of a folded one, a moved diagnostic, a moved line of Base64, or four lost lines that join halves of two entries and leave no field twice. An enclosed report mustn't be read, even if it shares the outer boundary and either is cut short. Drawn words in the text for people mustn't change how a report is read, unless they're a `Content-Type` field.
-- **A report with no `report-type`** is read just as it is with `report-type=delivery-status`, whole or damaged.
-- **Addresses that staff are given** are valid by RFC 5321, a bounce for one suspends that subscriber, and that can be lifted.
-- **LMTP's syntax.** Drawn sessions are pipelined and split across reads, and their replies and saved bytes are compared with a plain model's.
-- **The staff's routes** are compared with a plain model over drawn lists, bounces, repeats, lifts, removals and power failures, and that includes the history and standings. Without a token, neither they nor the LMTP replies tell who is listed or suspended.
-- **A call that gets 400 changes nothing.** Each route is tried with the others' parameters and with drawn ones.
-- **A confirmed report or lift survives** crashes, power failures and disk faults, with its events there just once. Clients may deliver and lift at the same time.
-- **A confirmed removal survives** those too, and the next call finishes one that's cut short. Removals may race each other and new bounces. A full disk, and the day within which a message leaves the files, are only simulated.
-- **Data in the layout from before the history opens,** even if that's interrupted by any of those.
-- Reading a report takes at most about 20 times its size in memory, whatever fills its status.
-- test/run.py runs the built server on the largest messages and lists. The scripts in slow/ are run by hand. million_events.py checks that pages of a million events come within a second, clear_out.py that one call removes 100,000 reports and frees their room, and quota.py that the advice on a disk quota works.
+## What's left out
+- LMTP has LHLO, MAIL, RCPT, DATA, RSET, NOOP, VRFY (always 252) and QUIT, with PIPELINING, ENHANCEDSTATUSCODES, 8BITMIME and SIZE. It leaves out CHUNKING, STARTTLS, AUTH, SMTPUTF8, the DSN parameters, EXPN and HELP. It adds no trace headers, and has no postmaster unless a `--mailbox` names one.
+- A report is read from a `multipart/report` message's own `message/delivery-status` part, and only by `Original-Recipient`, `Final-Recipient`, `Action`, `Status` and `Diagnostic-Code`. Bounces in free text, forwarded reports, a status in uuencode and `message/global-delivery-status` are saved as unreadable.
+- Addresses are ASCII, and a `Final-Recipient` is of the type `rfc822`. An entry for any other, or for one that has a domain in square brackets, a backslash, a source route, or a comment in its middle, matches nobody.
