@@ -30,8 +30,8 @@ type Digest = [u8; 32]  // The SHA-256 of a message.
 
 // Why someone is suspended: what their own entry in a report said.
 //
-// These fields have to stay as they're saved, even though the rules fix three of them. After any
-// change the server would have to write as it opens older data, which it can't on a full disk.
+// The rules fix three of these fields, but they stay because they're saved. Think before adding
+// one, since the server would then have to write as it opens older data, and can't on a full disk.
 pub data Reason {
   recipient: Address?,        // the final recipient, who is the subscriber
   original: Address? = none,  // the original recipient if that's another address, so always none
